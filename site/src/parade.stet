@@ -1,0 +1,133 @@
+// One ride down a street: the float, the crowd and the favors, moved on in small, equal ticks.
+import ./basket { Basket }
+import ./catching
+import ./flight { Flight, Throw }
+import ./spectator { Chase, Spectator }
+import ./street { Street }
+
+// At this rate the fastest favor moves about 15 cm in a tick, which is far less than an arm.
+pub const ticks_a_second = 120
+
+// What became of a favor. A repeat is a catch by someone who already had one.
+pub type Outcome = pleased(person: Int) | repeat(person: Int) | dropped
+pub data News { favor: Int, outcome: Outcome, at: F64 }
+
+pub type Parade {
+  pub readonly street: Street,
+  pub readonly crowd: List<Spectator>,
+  pub readonly basket: Basket,
+  // The flight of each favor that has been thrown, by the favor's number.
+  pub readonly flights: List<Flight> = [],
+  pub readonly news: List<News> = [],
+  pub readonly ticks: Int = 0,
+}
+  claim @flights.size == @basket.thrown
+  // Whoever holds a favor is on this street.
+  claim every fate in @basket.fates {
+    if fate is :caught(person) { 0 <= person < @crowd.size }
+  }
+
+pub fn Parade.new(take street: Street, take crowd: List<Spectator>, favors: Size) -> Parade {
+  Parade { street, crowd, basket: Basket(favors) }
+}
+
+// The seconds since the float set off.
+pub fn Parade.now(self) -> F64 { F64(@ticks) / F64(ticks_a_second) }
+
+// How much of the street is behind the float, from 0 to 1.
+pub fn Parade.progress(self) -> F64 { min(@now() * @street.speed / @street.length(), 1.0) }
+
+fn Parade.is_at_end(self) -> Bool { @progress() >= 1.0 }
+
+pub fn Parade.can_throw(self) -> Bool { not @basket.is_empty() and not @is_at_end() }
+
+// A parade waits for its last favor to come down.
+pub fn Parade.is_over(self) -> Bool {
+  claim if result {
+    every fate in @basket.fates { fate is :caught(_) | :dropped | :in_basket }
+  }
+
+  @is_at_end() and not @basket.fates.has(:in_air)
+}
+
+// Returns false if there's nothing left to throw, or no street left to throw it from.
+pub fn Parade.throw(edit self, throw: Throw) -> Bool {
+  claim result == old @can_throw()
+  claim @basket.fates.size == old @basket.fates.size
+  claim every favor, before in old @basket.fates {
+    @basket.fates[favor] == (if result and favor == old @basket.thrown { :in_air } else { before })
+  }
+
+  if not @can_throw() { return false }
+  flight = Flight(@street, @now(), throw)
+  @basket.throw_next()
+  @flights.push(flight)
+  true
+}
+
+pub fn Parade.tick(edit self) {
+  claim @basket.fates.size == old @basket.fates.size
+
+  // A favor that's in the air goes to the first free hand that can reach it, and no other favor
+  // changes its fate.
+  claim every favor, before in old @basket.fates {
+    if before == :in_air {
+      point = @flights[favor].position_at(@now())
+      catching.is_fair(@crowd, @basket, @basket.fates[favor], point)
+    } else {
+      @basket.fates[favor] == before
+    }
+  }
+
+  @ticks += 1
+  now = @now()
+  airborne = @basket.favors(:in_air)
+  move_crowd(edit @crowd, @basket, @flights, airborne, now)
+  catching.settle(edit @basket, @crowd, @flights.map(flight => flight.position_at(now)))
+  report(edit @news, @basket, airborne, now)
+}
+
+fn move_crowd(
+  edit crowd: List<Spectator>,
+  basket: Basket,
+  flights: [Flight],
+  airborne: [Int],
+  now: F64,
+) {
+  claim crowd.size == old crowd.size
+
+  for person in 0..crowd.size {
+    is_content = basket.held_count(person) >= crowd[person].build.wants
+    crowd[person].chase = if is_content {
+      none
+    } else {
+      choose(crowd[person], flights, airborne, now)
+    }
+
+    crowd[person].position = crowd[person].next_position(1.0 / F64(ticks_a_second), crowd)
+  }
+}
+
+// People stay with one favor until it comes down, which is why a decoy works.
+fn choose(spectator: Spectator, flights: [Flight], airborne: [Int], now: F64) -> Chase? {
+  if spectator.chase is some(chase) and airborne.has(chase.favor) { return chase }
+  for favor in airborne {
+    if spectator.judge(flights[favor], now) is some(spot) { return Chase { favor, spot } }
+  }
+
+  none
+}
+
+// Adds a piece of news for each of these favors that has now come down.
+fn report(edit news: List<News>, basket: Basket, favors: [Int], now: F64) {
+  for favor in favors {
+    outcome: Outcome = match basket.fates[favor] {
+      :caught(person) if news.any(item => item.outcome == :pleased(person)) => :repeat(person)
+      :caught(person) => :pleased(person)
+      :dropped => :dropped
+      :in_air | :in_basket => continue
+    }
+
+    news.push(News { favor, outcome, at: now })
+  }
+}
