@@ -65,7 +65,9 @@ pub fn settle(edit basket: Basket, crowd: [Spectator], points: [Vector]) {
       if is_fair(crowd, earlier, earlier.fates[other], points[other]) {
         is_fair(crowd, basket, earlier.fates[other], points[other])
       }
-    } by { stays_fair(crowd, earlier, basket, earlier.fates[other], points[other]) }
+    } by {
+      stays_fair(crowd, earlier, basket, earlier.fates[other], points[other])
+    }
   }
 }
 

@@ -44,3 +44,9 @@ pub fn Flight.lands_at(self) -> F64 {
 }
 
 pub fn Flight.landing(self) -> Vector { @position_at(@lands_at()).on_ground() }
+
+// A throw that allows for the float's motion, so that it comes down on `target` if that's in range.
+pub fn Throw.landing_on(target: Vector, street: Street, now: F64, arc: Arc) -> Throw {
+  unaimed = Flight(street, now, Throw { aim: Vector {}, arc })
+  Throw { aim: (target - unaimed.landing()) * (arc.seconds / (unaimed.lands_at() - now)), arc }
+}

@@ -40,3 +40,9 @@ test "she can't throw further than ten meters" {
   flight = Flight(straight(0.0), 0.0, Throw { aim: Vector { y: 80.0, z: 9.0 }, arc: :toss })
   expect is_at(flight.landing(), -0.9, 10.0, 0.0)
 }
+
+test "a throw can be worked back from where it should land" (arc: Arc) {
+  street = straight(2.0, bumps: [6.0])
+  throw = Throw.landing_on(Vector { x: 7.0, y: 4.0 }, street, 2.7, arc)
+  expect is_at(Flight(street, 2.7, throw).landing(), 7.0, 4.0, 0.0)
+}
