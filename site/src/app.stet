@@ -1,5 +1,7 @@
+import ./stage { Stage }
+
 view Page() {
-  <main class="flow narrow">
-    <h1>"Throws from the Float"</h1>
+  <main class="game">
+    <div class="stage"><Stage/></div>
   </main>
 }

@@ -1,6 +1,5 @@
 import ./flight { Arc, Throw }
 import ./street { half_width }
-import ./vector { Vector }
 
 test "everyone has their own name, and room to stand on the sidewalk" (route: Route) {
   places = route.places()
