@@ -1,11 +1,14 @@
 // The canvas on which the street is drawn.
 import browser
 import ./art/scene
+import ./art/town
 import ./camera { Camera }
 import ./game
 
 // A hidden tab gets no frames, so a longer gap than this counts as this.
 const longest_frame = 0.25
+
+live props = town.lay_out(game.route.parade().street, Int(game.route))
 
 pub view Stage() {
   <canvas
@@ -43,6 +46,7 @@ fn paint(canvas: HTMLCanvasElement, pen: CanvasRenderingContext2D) {
   scene.draw(
     pen,
     Camera.following(game.parade.street, game.now, width, height),
+    @props,
     game.parade,
     game.now,
   )

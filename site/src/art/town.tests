@@ -1,0 +1,12 @@
+import ../routes { Route }
+
+test "no prop stands among the crowd, and no tall one stands just in front of it" (route: Route) {
+  parade = route.parade()
+  for prop in lay_out(parade.street, Int(route)) {
+    for spectator in parade.crowd {
+      gap = prop.position - spectator.home
+      expect gap.length() > 0.7
+      if prop.kind is :house(_) | :tree(_) { expect not (gap.x.abs() < 2.0 and 0.0 < gap.y < 6.0) }
+    }
+  }
+}
