@@ -85,7 +85,7 @@ fn after_decoy(parade: Parade, person: Int, place: Place, guard: Place) -> Parad
 // The order in which to please people. A guard's own favor is saved to serve as a decoy.
 fn guards_last(places: [Place]) -> List<Int> {
   List.filled_by(places.size, i => i).sorted_by(i => {
-    places[i].along + (if places[i].build.wants == 2 { 2.0 } else { 0.0 })
+    places[i].along + (if places[i].build.is_greedy() { 2.0 } else { 0.0 })
   })
 }
 
@@ -99,7 +99,7 @@ fn with_foresight(route: Route) -> Parade {
     for _ in 0..16 {
       if pleases(parade, person) { break }
       guard = places.first_where(
-        other => other.build.wants == 2
+        other => other.build.is_greedy()
           and other != place
           and (other.along - place.along).abs() < 1.5
       )

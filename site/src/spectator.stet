@@ -13,6 +13,8 @@ pub table Build | shoulder: F64 | arm: F64 | pace: F64 | range: F64 | reaction: 
   stilts        | 2.55          | 0.95     | 1.9       | 1.9        | 0.25          | 2
 }
 
+pub fn Build.is_greedy(self) -> Bool { @wants > 1 }
+
 const personal_space = 0.5
 
 // People walk back to their places more slowly than they ran.
@@ -70,13 +72,15 @@ fn Spectator.would_reach(self, point: Vector, spot: Vector) -> Bool {
   (spot + up(@build.shoulder)).distance_to(point) <= 0.9 * @build.arm
 }
 
+// The place that they're making for, or are already at.
+fn Spectator.goal(self) -> Vector { @chase?.spot else @home }
+
+pub fn Spectator.is_walking(self) -> Bool { @position.distance_to(@goal()) > 0.05 }
+
 // Where they'll be in `seconds`, going round anyone who is in the way.
 pub fn Spectator.next_position(self, seconds: F64, crowd: [Spectator]) -> Vector {
-  (goal, pace) = match @chase {
-    some(chase) => (chase.spot, @build.pace)
-    none => (@home, @build.pace * stroll)
-  }
-
+  goal = @goal()
+  pace = if @chase is none { @build.pace * stroll } else { @build.pace }
   if goal == @position { return goal }
 
   var next = @position + (goal - @position).limited_to(pace * seconds)
