@@ -36,6 +36,8 @@ body {
   inset: 0;
   width: 100%;
   height: 100%;
+  cursor: crosshair;
+  touch-action: none;
 }
 
 /* A faint weave over the whole street makes it look like cloth. */
@@ -48,3 +50,5 @@ body {
     repeating-linear-gradient(0deg, rgb(255 255 255 / 0.05) 0 1px, transparent 1px 3px),
     repeating-linear-gradient(90deg, rgb(60 40 30 / 0.04) 0 1px, transparent 1px 3px);
 }
+
+.stage.paused::after { box-shadow: inset 0 0 70px 6px rgb(59 43 58 / 0.45); }

@@ -1,7 +1,12 @@
+import ./controls { Controls }
+import ./game
+import ./scoreboard { Scoreboard }
 import ./stage { Stage }
 
 view Page() {
-  <main class="game">
-    <div class="stage"><Stage/></div>
+  <main class="game" on.keydown={controls.press(event)}>
+    <Scoreboard/>
+    <div class="stage" class.paused={game.phase == :aiming}><Stage/></div>
+    <Controls/>
   </main>
 }

@@ -1,9 +1,16 @@
 // The state of the page, and everything that the player can do to it.
+import ./flight { Arc, Throw, longest_throw }
 import ./parade { ticks_a_second }
 import ./routes { Route }
+import ./vector { Vector }
 
+// Time only passes while she's riding.
+pub type Phase = riding | aiming
+
+pub var phase = Phase.riding
 pub var route = Route.thimble_lane
 pub var parade = @route.parade()
+pub var plan = Throw { aim: Vector {}, arc: :toss }
 
 // Time that has passed, but is too short to make a tick.
 var spare_seconds = 0.0
@@ -11,10 +18,37 @@ var spare_seconds = 0.0
 pub live now = @parade.now() + @spare_seconds
 
 pub fn advance(seconds: F64) {
+  if @phase != :riding { return }
   tick_seconds = 1.0 / F64(ticks_a_second)
   @spare_seconds += seconds
   while @spare_seconds >= tick_seconds {
     @spare_seconds -= tick_seconds
     @parade.tick()
   }
+}
+
+// The pin starts at the nearest person who is still hoping, with no allowance for drift.
+pub fn start_aiming() {
+  if @phase != :riding or not @parade.can_throw() { return }
+  @phase = :aiming
+  @spare_seconds = 0.0
+  if @parade.nearest_hopeful() is some(person) { aim_at(@parade.crowd[person].position) }
+}
+
+pub fn aim_at(point: Vector) { set_aim(point - @parade.street.hand_at(@parade.now())) }
+
+pub fn nudge_aim(step: Vector) { set_aim(@plan.aim + step) }
+
+fn set_aim(aim: Vector) {
+  if @phase == :aiming { @plan.aim = aim.on_ground().limited_to(longest_throw) }
+}
+
+pub fn choose_arc(arc: Arc) { @plan.arc = arc }
+
+pub fn throw() {
+  if @phase == :aiming and @parade.throw(@plan) { @phase = :riding }
+}
+
+pub fn ride_on() {
+  if @phase == :aiming { @phase = :riding }
 }

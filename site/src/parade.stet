@@ -50,6 +50,15 @@ pub fn Parade.is_over(self) -> Bool {
   @is_at_end() and not @basket.fates.has(:in_air)
 }
 
+// The nearest person who has no favor, and isn't already chasing one.
+pub fn Parade.nearest_hopeful(self) -> Int? {
+  hand = @street.hand_at(@now())
+  List
+    .filled_by(@crowd.size, person => person)
+    .filter(person => not @basket.is_pleased(person) and @crowd[person].chase is none)
+    .min_by(person => @crowd[person].position.distance_to(hand))
+}
+
 // Returns false if there's nothing left to throw, or no street left to throw it from.
 pub fn Parade.throw(edit self, throw: Throw) -> Bool {
   claim result == old @can_throw()

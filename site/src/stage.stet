@@ -1,8 +1,9 @@
 // The canvas on which the street is drawn.
 import browser
+import ./art/guide { Guide }
 import ./art/scene
 import ./art/town
-import ./camera { Camera }
+import ./camera { Camera, Flat }
 import ./game
 
 // A hidden tab gets no frames, so a longer gap than this counts as this.
@@ -11,11 +12,28 @@ const longest_frame = 0.25
 live props = town.lay_out(game.route.parade().street, Int(game.route))
 
 pub view Stage() {
+  // The finger or mouse that is moving the pin.
+  var dragging: Int? = none
+
+  fn aim(event: PointerEvent) {
+    camera = Camera.following(game.parade.street, game.now, event.width, event.height)
+    game.aim_at(camera.ground_under(Flat { x: event.x, y: event.y }))
+  }
+
   <canvas
     class="street"
     role="img"
     aria-label="The street"
     on.mount={await animate(element)}
+    on.pointerdown={
+      if event.button != 0 { return }
+      @dragging = event.id
+      game.start_aiming()
+      aim(event)
+    }
+    on.pointermove={if @dragging == event.id { aim(event) }}
+    on.pointerup={if @dragging == event.id { @dragging = none }}
+    on.pointercancel={if @dragging == event.id { @dragging = none }}
   ></canvas>
 }
 
@@ -43,11 +61,12 @@ fn paint(canvas: HTMLCanvasElement, pen: CanvasRenderingContext2D) {
   }
 
   pen.set_transform(sharpness, 0, 0, sharpness, 0, 0)
-  scene.draw(
-    pen,
-    Camera.following(game.parade.street, game.now, width, height),
-    @props,
-    game.parade,
-    game.now,
-  )
+  camera = Camera.following(game.parade.street, game.now, width, height)
+  aiming: Guide? = if game.phase == :aiming {
+    Guide { plan: game.plan, thread: game.route.thread }
+  } else {
+    none
+  }
+
+  scene.draw(pen, camera, @props, game.parade, game.now, aiming)
 }

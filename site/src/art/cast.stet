@@ -10,8 +10,8 @@ import ./figure { Figure }
 import ./float
 import ./head { Look, Mood }
 
-// People wave while the float is this near, and lose hope once it's this far past.
-const waving_distance = 8.0
+// People wave while the float is this near, and lose hope once it has gone further past.
+const waving_distance = 6.5
 
 pub fn draw_spectator(pen: Pen, parade: Parade, person: Int, now: F64) {
   feet = flatten(parade.crowd[person].position)
@@ -49,7 +49,7 @@ fn pose(parade: Parade, person: Int, now: F64) -> Figure {
       return reaching(toward + at(side * 0.1, 0.0), side, build.arm)
     }
 
-    is_waving = to_float.length() < waving_distance and held.size < build.wants
+    is_waving = to_float.x.abs() < waving_distance and held.size < build.wants
     if not is_waving or (hand == 0 and build != :child) { return figure.lowered(build, side) }
     at(side * (0.44 + 0.1 * rhythm.sin()), -build.arm * 0.65)
   })
@@ -68,7 +68,7 @@ fn pose(parade: Parade, person: Int, now: F64) -> Figure {
 fn mood(is_pleased: Bool, is_chasing: Bool, to_float: Vector) -> Mood {
   if is_chasing { return :eager }
   if is_pleased { return :happy }
-  if to_float.x > waving_distance * 0.6 { :glum } else { :hopeful }
+  if to_float.x > waving_distance { :glum } else { :hopeful }
 }
 
 fn unit(direction: Flat) -> Flat { direction / max(direction.length(), 1.0) }

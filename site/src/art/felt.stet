@@ -117,3 +117,17 @@ pub fn bunting(pen: Pen, from: Flat, to: Flat, flags: Int) {
   trace_line(pen, points)
   stroke(pen, 0.035, cream)
 }
+
+// Words on a rounded tag, centered on a point. `size` is the height of the letters.
+pub fn tag(pen: Pen, words: Str, center: Flat, size: F64, color: Str = ink, ground: Str = cream) {
+  // Browsers draw very small fonts badly, so the words are set large and then scaled down.
+  placed(pen, center, scale: size / 20.0, () => {
+    pen.font = "bold 20px system-ui, sans-serif"
+    pen.text_align = :center
+    pen.text_baseline = :middle
+    width = pen.measure_text(words).width + 18.0
+    box(pen, at(-width / 2.0, -15.0), width, 30.0, ground, radius: 15.0)
+    pen.fill_style = color
+    pen.fill_text(words, 0, 1)
+  })
+}

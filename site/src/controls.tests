@@ -1,0 +1,86 @@
+import test_tabs { css, wait }
+import ./player { color_of, counts, point_at, progress, start_ride, street }
+
+with test_tabs
+
+const pin_blue = "#1f6fe0"
+const thread_red = "#d6455d"
+
+test "the float stands still while a throw is set, and rides on afterward" {
+  tab = start_ride()
+  wait(6s)
+  tab.click("Pause and aim")
+  expect progress(tab) == "19"
+  wait(3s)
+  expect progress(tab) == "19"
+  tab.click("Ride on")
+  wait(3s)
+  expect progress(tab) == "29"
+  expect counts(tab) == ["0 of 10", "13", "0", "0"]
+}
+
+test "a throw straight at Old Fen drifts past, and one that allows for the speed is caught" {
+  tab = start_ride()
+  wait(11s)
+  tab.press("space")
+  tab.press("space")
+  tab.press("space")
+  for _ in 0..11 { tab.press("left") }
+  for _ in 0..3 { tab.press("up") }
+  tab.press("space")
+  expect counts(tab) == ["0 of 10", "11", "0", "0"]
+  wait(1500ms)
+  expect counts(tab) == ["1 of 10", "11", "1", "1"]
+  expect tab.count(css(".bead.pleased")) == 1 and tab.count(css(".bead-seated.pleased")) == 1
+}
+
+test "the pin follows a drag, the ring shows the drift, and the favor lands in the ring" {
+  tab = start_ride()
+  wait(1s)
+  point_at(tab, 1.0, Vector { x: 3.0, y: 4.0 })
+  tab.pointer_down()
+  point_at(tab, 1.0, Vector { x: -1.0, y: -4.0 })
+  tab.pointer_up()
+  point_at(tab, 1.0, Vector { x: 5.0, y: 5.0 })
+  tab.click("Lob")
+  wait(250ms)
+  expect color_of(tab, 1.0, Vector { x: -1.0, y: -4.0, z: 0.75 }) == pin_blue
+
+  // A lob drifts 1.9 s × 1.9 m/s = 3.61 m, and the ring's radius is 0.34 m.
+  expect color_of(tab, 1.0, Vector { x: 2.95, y: -4.0 }) == thread_red
+  tab.click("Throw")
+  wait(2s)
+  expect color_of(tab, 3.0, Vector { x: 2.56, y: -4.0 }) == "#e8384f"
+}
+
+test "a touch that's interrupted throws nothing, and leaves the game paused" {
+  tab = start_ride(has_touch: true)
+  tab.finger_down(street, 300.0, 100.0)
+  tab.cancel_touch()
+  wait(1s)
+  expect tab.is_visible("Throw") and counts(tab)[1] == "13"
+  tab.press("escape")
+  expect tab.is_visible("Pause and aim")
+}
+
+test "holding Space or clicking twice doesn't throw by accident" {
+  tab = start_ride()
+  tab.key_down("space")
+  for _ in 0..5 { tab.key_repeat("space") }
+  tab.key_up("space")
+  expect tab.is_visible("Throw") and counts(tab)[1] == "13"
+
+  tab.click("Ride on")
+  tab.double_click("Pause and aim")
+  expect tab.is_visible("Throw") and counts(tab)[1] == "13"
+}
+
+test "Space throws, even when another button was the last to be clicked" {
+  tab = start_ride()
+  tab.press("space")
+  tab.click("Dart")
+  tab.press("3")
+  tab.press("space")
+  expect counts(tab)[1] == "12"
+  expect tab.texts(css("[aria-pressed=true]")) == ["Lob"]
+}

@@ -1,0 +1,43 @@
+// What the page tests have in common.
+import test_tabs { BrowserTab, browser_only, css, open_blank_tab, wait }
+import ./camera { Camera, Flat }
+import ./routes { Route }
+import ./vector { Vector }
+
+pub const street = css(".street")
+
+// Thimble Lane starts with 22 m of straight, so after t seconds the seamstress is at x = 1.9t -
+// 0.9.
+pub fn start_ride(has_touch: Bool = false) -> BrowserTab {
+  browser_only()
+  tab = open_blank_tab()
+  if has_touch { tab.add_touch_screen() }
+  tab.resize(900, 600)
+  tab.set_frame_rate(4)
+  tab.visit("/")
+  wait(250ms)
+  tab
+}
+
+// The figures for pleased, in the basket, caught and dropped.
+pub fn counts(tab: BrowserTab) -> List<Text> { tab.texts(css(".counts dd")) }
+
+pub fn progress(tab: BrowserTab) -> Text? { tab.attribute(css(".ribbon"), "aria-valuenow") }
+
+// Where a point of Thimble Lane is on the canvas, this long into the ride.
+pub fn pixel_of(tab: BrowserTab, seconds: F64, point: Vector) -> Flat {
+  box = tab.bounding_box(street)
+  Camera.following(Route.thimble_lane.parade().street, seconds, box.width, box.height)
+    .pixel_of(point)
+}
+
+pub fn color_of(tab: BrowserTab, seconds: F64, point: Vector) -> Text {
+  pixel = pixel_of(tab, seconds, point)
+  color = tab.color_at(street, pixel.x, pixel.y)
+  "#{color.r.hex(2)}{color.g.hex(2)}{color.b.hex(2)}"
+}
+
+pub fn point_at(tab: BrowserTab, seconds: F64, point: Vector) {
+  pixel = pixel_of(tab, seconds, point)
+  tab.point_at(street, pixel.x, pixel.y)
+}
