@@ -1,3 +1,4 @@
+import ./caption { Caption }
 import ./controls { Controls }
 import ./game
 import ./scoreboard { Scoreboard }
@@ -6,7 +7,10 @@ import ./stage { Stage }
 view Page() {
   <main class="game" on.keydown={controls.press(event)}>
     <Scoreboard/>
-    <div class="stage" class.paused={game.phase == :aiming}><Stage/></div>
+    <div class="stage" class.paused={game.phase == :aiming}>
+      <Stage/>
+      <Caption/>
+    </div>
     <Controls/>
   </main>
 }

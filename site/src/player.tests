@@ -1,5 +1,5 @@
 // What the page tests have in common.
-import test_tabs { BrowserTab, browser_only, css, open_blank_tab, wait }
+import test_tabs { BrowserTab, css, open_blank_tab, wait }
 import ./camera { Camera, Flat }
 import ./routes { Route }
 import ./vector { Vector }
@@ -9,13 +9,11 @@ pub const street = css(".street")
 // Thimble Lane starts with 22 m of straight, so after t seconds the seamstress is at x = 1.9t -
 // 0.9.
 pub fn start_ride(has_touch: Bool = false) -> BrowserTab {
-  browser_only()
   tab = open_blank_tab()
   if has_touch { tab.add_touch_screen() }
   tab.resize(900, 600)
   tab.set_frame_rate(4)
   tab.visit("/")
-  wait(250ms)
   tab
 }
 

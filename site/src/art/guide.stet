@@ -31,6 +31,8 @@ pub fn draw_above(pen: Pen, guide: Guide, parade: Parade) {
     if parade.basket.has_free_hand(person) { draw_reach(pen, spectator) }
   }
 
+  for spectator in parade.crowd { draw_name(pen, spectator, parade.crowd) }
+
   flight = Flight(parade.street, parade.now(), guide.plan)
   pin = flatten(flight.start.on_ground() + guide.plan.aim)
   draw_drift(pen, pin, flatten(flight.landing()), guide.thread)
@@ -47,9 +49,26 @@ fn draw_reach(pen: Pen, spectator: Spectator) {
   felt.trace_oval(pen, flatten(spectator.shoulders()), arm, arm)
   felt.stroke(pen, 0.06, "rgb(255 250 238 / 0.45)")
   felt.stitch(pen, color: "rgb(59 43 58 / 0.65)", width: 0.022)
-  if spectator.chase is not none {
-    top = flatten(spectator.position) - at(0.0, figure.height(spectator.build) + 0.3)
-    felt.tag(pen, "!", top, 0.3, ground: felt.gold)
+}
+
+// A name goes under its owner's feet, unless that would put it on top of someone who is nearer.
+fn draw_name(pen: Pen, spectator: Spectator, crowd: [Spectator]) {
+  feet = flatten(spectator.position)
+  in_front = crowd.first_where(other => {
+    gap = other.position - spectator.position
+    gap.x.abs() < 1.3 and 0.0 < gap.y < 2.5
+  })
+
+  center = match in_front {
+    some(other) =>
+      feet + at((feet.x - other.position.x).sign() * 0.3, -figure.height(spectator.build) - 0.25)
+    none => feet + at(0.0, 0.4)
+  }
+
+  if spectator.chase is none {
+    felt.tag(pen, spectator.name, center, 0.23)
+  } else {
+    felt.tag(pen, "{spectator.name}: mine!", center, 0.23, ground: felt.gold)
   }
 }
 

@@ -3,6 +3,7 @@ import browser
 import ../camera { Camera, flatten }
 import ../parade { Parade }
 import ./cast
+import ./cheers
 import ./favor
 import ./felt { Pen, at }
 import ./float
@@ -25,7 +26,14 @@ pub fn draw(pen: Pen, camera: Camera, props: [Prop], parade: Parade, now: F64, a
       draw_standing(pen, standing, props, parade, now)
     }
 
-    if aiming is some(shown) { guide.draw_above(pen, shown, parade) }
+    // Cheers would hang in the air during a pause, and hide the people that the player is aiming
+    // at.
+    if aiming is some(shown) {
+      guide.draw_above(pen, shown, parade)
+    } else {
+      cheers.draw(pen, parade, now)
+    }
+
     draw_airborne(pen, parade, now)
   })
 }

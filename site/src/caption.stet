@@ -1,0 +1,34 @@
+// The line of words at the foot of the street.
+import ./commentary
+import ./game
+
+const seconds_of_news = 3.5
+
+live words = if game.phase == :aiming { while_aiming() } else { while_riding() }
+
+fn while_aiming() -> Text {
+  parade = game.parade
+  motion = commentary.motion(parade.street, parade.now())
+  if commentary.advice(parade, game.plan) is some(advice) { return "{motion} {advice}" }
+  if parade.basket.thrown >= 2 { return motion }
+  "{motion} Drag the blue pin to aim. The gold beads show how the float will carry your throw."
+}
+
+fn while_riding() -> Text {
+  parade = game.parade
+  if parade.news.last() is some(news) and parade.now() - news.at < seconds_of_news {
+    return commentary.describe(parade, news)
+  }
+
+  if parade.basket.thrown == 0 {
+    "When someone is near, press on the street to pause and aim."
+  } else {
+    ""
+  }
+}
+
+pub view Caption() {
+  <p class="caption" role="status">
+    if not @words.is_empty() { <span>{@words}</span> }
+  </p>
+}
