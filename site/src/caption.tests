@@ -31,7 +31,7 @@ test "following the advice gets a favor past Lofty Sam to Wren" {
   tab.click("Throw")
   wait(500ms)
   expect caption(tab) == "Lofty Sam caught the red heart!"
-  expect counts(tab) == ["2 of 10", "11", "2", "0"]
+  expect counts(tab) == ["2 of 12", "13", "2", "0"]
   expect tab.count(css(".bead-child.pleased")) == 1
 }
 
@@ -46,7 +46,7 @@ test "without a decoy Lofty Sam takes two, and only the first of them scores" {
   wait(1s)
   expect caption(tab)
     == "Lofty Sam took the yellow star too. No point, but both hands are now full."
-  expect counts(tab) == ["1 of 10", "11", "2", "0"]
+  expect counts(tab) == ["1 of 12", "13", "2", "0"]
 }
 
 test "a miss is reported for a few seconds" {

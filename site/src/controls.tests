@@ -16,7 +16,7 @@ test "the float stands still while a throw is set, and rides on afterward" {
   tab.click("Ride on")
   wait(3s)
   expect progress(tab) == "29"
-  expect counts(tab) == ["0 of 10", "13", "0", "0"]
+  expect counts(tab) == ["0 of 12", "15", "0", "0"]
 }
 
 test "a throw straight at Old Fen drifts past, and one that allows for the speed is caught" {
@@ -28,9 +28,9 @@ test "a throw straight at Old Fen drifts past, and one that allows for the speed
   for _ in 0..11 { tab.press("left") }
   for _ in 0..3 { tab.press("up") }
   tab.press("space")
-  expect counts(tab) == ["0 of 10", "11", "0", "0"]
+  expect counts(tab) == ["0 of 12", "13", "0", "0"]
   wait(1500ms)
-  expect counts(tab) == ["1 of 10", "11", "1", "1"]
+  expect counts(tab) == ["1 of 12", "13", "1", "1"]
   expect tab.count(css(".bead.pleased")) == 1 and tab.count(css(".bead-seated.pleased")) == 1
 }
 
@@ -58,7 +58,7 @@ test "a touch that's interrupted throws nothing, and leaves the game paused" {
   tab.finger_down(street, 300.0, 100.0)
   tab.cancel_touch()
   wait(1s)
-  expect tab.is_visible("Throw") and counts(tab)[1] == "13"
+  expect tab.is_visible("Throw") and counts(tab)[1] == "15"
   tab.press("escape")
   expect tab.is_visible("Pause and aim")
 }
@@ -68,11 +68,11 @@ test "holding Space or clicking twice doesn't throw by accident" {
   tab.key_down("space")
   for _ in 0..5 { tab.key_repeat("space") }
   tab.key_up("space")
-  expect tab.is_visible("Throw") and counts(tab)[1] == "13"
+  expect tab.is_visible("Throw") and counts(tab)[1] == "15"
 
   tab.click("Ride on")
   tab.double_click("Pause and aim")
-  expect tab.is_visible("Throw") and counts(tab)[1] == "13"
+  expect tab.is_visible("Throw") and counts(tab)[1] == "15"
 }
 
 test "Space throws, even when another button was the last to be clicked" {
@@ -81,6 +81,6 @@ test "Space throws, even when another button was the last to be clicked" {
   tab.click("Dart")
   tab.press("3")
   tab.press("space")
-  expect counts(tab)[1] == "12"
+  expect counts(tab)[1] == "14"
   expect tab.texts(css("[aria-pressed=true]")) == ["Lob"]
 }
