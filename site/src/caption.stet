@@ -20,6 +20,7 @@ fn while_riding() -> Text {
     return commentary.describe(parade, news)
   }
 
+  if parade.basket.is_empty() { return "The basket is empty. On to the crowd picture!" }
   if parade.basket.thrown == 0 {
     "When someone is near, press on the street to pause and aim."
   } else {

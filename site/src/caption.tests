@@ -1,16 +1,9 @@
 import test_tabs { BrowserTab, css, role, wait }
-import ./player { counts, point_at, start_ride }
-import ./vector { Vector }
+import ./player { counts, pin, start_ride }
 
 with test_tabs
 
 fn caption(tab: BrowserTab) -> Text { tab.texts(role(:status)).join("") }
-
-fn pin(tab: BrowserTab, seconds: F64, x: F64, y: F64) {
-  point_at(tab, seconds, Vector { x, y })
-  tab.pointer_down()
-  tab.pointer_up()
-}
 
 // Lofty Sam stands at (27.4, -4.3), and Wren is behind at (27.9, -5.6).
 test "following the advice gets a favor past Lofty Sam to Wren" {

@@ -4,8 +4,11 @@ import ./parade { ticks_a_second }
 import ./routes { Route }
 import ./vector { Vector }
 
+// Once the basket is empty, the rest of the street goes by this many times faster.
+const hurry = 8.0
+
 // Time only passes while she's riding.
-pub type Phase = riding | aiming
+pub type Phase = riding | aiming | picture
 
 pub var phase = Phase.riding
 pub var route = Route.thimble_lane
@@ -17,8 +20,24 @@ var spare_seconds = 0.0
 
 pub live now = @parade.now() + @spare_seconds
 
+pub fn start(chosen: Route) {
+  @route = chosen
+  @parade = chosen.parade()
+  @spare_seconds = 0.0
+  @phase = :riding
+}
+
+// The player has had a moment to see where the last favor went.
+live is_quiet =
+  not @parade.basket.fates.has(:in_air) and @parade.news.all(news => @parade.now() - news.at > 1.0)
+
 pub fn advance(seconds: F64) {
   if @phase != :riding { return }
+  run_parade(if @parade.basket.is_empty() and @is_quiet { seconds * hurry } else { seconds })
+  if @parade.is_over() and @is_quiet { @phase = :picture }
+}
+
+fn run_parade(seconds: F64) {
   tick_seconds = 1.0 / F64(ticks_a_second)
   @spare_seconds += seconds
   while @spare_seconds >= tick_seconds {

@@ -50,11 +50,16 @@ pub fn Parade.is_over(self) -> Bool {
   @is_at_end() and not @basket.fates.has(:in_air)
 }
 
+fn Parade.everyone(self) -> List<Int> { List.filled_by(@crowd.size, person => person) }
+
+pub fn Parade.children(self) -> List<Int> {
+  @everyone().filter(person => @crowd[person].build == :child)
+}
+
 // The nearest person who has no favor, and isn't already chasing one.
 pub fn Parade.nearest_hopeful(self) -> Int? {
   hand = @street.hand_at(@now())
-  List
-    .filled_by(@crowd.size, person => person)
+  @everyone()
     .filter(person => not @basket.is_pleased(person) and @crowd[person].chase is none)
     .min_by(person => @crowd[person].position.distance_to(hand))
 }

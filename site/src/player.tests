@@ -39,3 +39,10 @@ pub fn point_at(tab: BrowserTab, seconds: F64, point: Vector) {
   pixel = pixel_of(tab, seconds, point)
   tab.point_at(street, pixel.x, pixel.y)
 }
+
+// Presses on the street, which pauses the ride and puts the pin there.
+pub fn pin(tab: BrowserTab, seconds: F64, x: F64, y: F64) {
+  point_at(tab, seconds, Vector { x, y })
+  tab.pointer_down()
+  tab.pointer_up()
+}

@@ -15,6 +15,11 @@ pub table Build | shoulder: F64 | arm: F64 | pace: F64 | range: F64 | reaction: 
 
 pub fn Build.is_greedy(self) -> Bool { @wants > 1 }
 
+// To the top of the head, or of the top hat that greedy people wear.
+pub fn Build.height(self) -> F64 {
+  @shoulder + (if @is_greedy() { 0.82 } else { 0.57 })
+}
+
 const personal_space = 0.5
 
 // People walk back to their places more slowly than they ran.

@@ -56,7 +56,7 @@ fn pose(parade: Parade, person: Int, now: F64) -> Figure {
 
   Figure {
     build,
-    look: head.look_of(spectator.name, build),
+    look: head.look_of(spectator.name, build, person),
     mood: mood(not held.is_empty(), to_favor is not none, to_float),
     hands: (hands[0], hands[1]),
     held,

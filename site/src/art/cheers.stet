@@ -4,7 +4,6 @@ import math { tau }
 import ../camera { Flat, flatten }
 import ../parade { News, Parade }
 import ./felt { Pen, at }
-import ./figure
 
 const seconds_shown = 1.5
 
@@ -42,7 +41,7 @@ fn draw_one(pen: Pen, parade: Parade, news: News, age: F64) {
 
 fn above(parade: Parade, person: Int) -> Flat {
   spectator = parade.crowd[person]
-  flatten(spectator.position) - at(0.0, figure.height(spectator.build))
+  flatten(spectator.position) - at(0.0, spectator.build.height())
 }
 
 fn draw_confetti(pen: Pen, center: Flat, age: F64) {

@@ -21,10 +21,6 @@ pub data Figure {
   stride: F64 = 0.0,
 }
 
-pub fn height(build: Build) -> F64 {
-  build.shoulder + 2.0 * head_radius + (if build.is_greedy() { 0.3 } else { 0.05 })
-}
-
 // Where a hand goes when it's hanging, and when it's showing off a favor. `side` is -1 or 1.
 pub fn lowered(build: Build, side: F64) -> Flat { at(side * 0.3, build.arm * 0.7) }
 pub fn raised(build: Build, side: F64) -> Flat { at(side * 0.52, -build.arm * 0.4) }

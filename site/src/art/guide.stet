@@ -5,7 +5,6 @@ import ../flight { Flight, Throw }
 import ../parade { Parade }
 import ../spectator { Spectator }
 import ./felt { Pen, at }
-import ./figure
 
 // `thread` is how much of the flight to give away, from 0 to 1.
 pub data Guide { plan: Throw, thread: F64 }
@@ -61,7 +60,7 @@ fn draw_name(pen: Pen, spectator: Spectator, crowd: [Spectator]) {
 
   center = match in_front {
     some(other) =>
-      feet + at((feet.x - other.position.x).sign() * 0.3, -figure.height(spectator.build) - 0.25)
+      feet + at((feet.x - other.position.x).sign() * 0.3, -spectator.build.height() - 0.25)
     none => feet + at(0.0, 0.4)
   }
 

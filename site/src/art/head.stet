@@ -18,16 +18,17 @@ pub type Mood = hopeful | eager | happy | glum
 
 pub data Look { skin: Text, hair: Hair, hair_color: Text, shirt: Text, is_striped: Bool }
 
-// A name always gives the same look, so people can be recognized in the crowd picture.
-pub fn look_of(name: Str, build: Build) -> Look {
+// A person always has the same look, so they can be recognized in the crowd picture. Colors go by
+// their number on the street, so that neighbors never match.
+pub fn look_of(name: Str, build: Build, person: Int) -> Look {
   var seed = 0
   for byte in name.bytes { seed = (seed * 31 + byte) % 1_000_003 }
   var rng = random.new(seed)
   Look {
-    skin: skins[rng.below(skins.size)],
+    skin: skins[person * 2 % skins.size],
     hair: Hair.all[rng.below(if build == :child { 5 } else { 4 })],
     hair_color: if build == :seated { "#c9c6d0" } else { hair_colors[rng.below(hair_colors.size)] },
-    shirt: clothes[rng.below(clothes.size)],
+    shirt: clothes[person * 3 % clothes.size],
     is_striped: rng.chance(0.4),
   }
 }

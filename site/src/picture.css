@@ -1,0 +1,105 @@
+.ending {
+  max-width: 84rem;
+  margin: 0 auto;
+  padding: 1.5rem;
+}
+
+.top {
+  display: flex;
+  align-items: center;
+  justify-content: center;
+  gap: 1.5rem 2rem;
+}
+
+canvas {
+  width: auto;
+  min-width: 0;
+  max-width: calc(100% - 20rem);
+  height: auto;
+  max-height: max(80dvh, 22rem);
+  border-radius: 6px;
+  box-shadow: 0 8px 24px rgb(59 43 58 / 0.3);
+  rotate: -0.6deg;
+}
+
+@media (prefers-reduced-motion: no-preference) {
+  canvas { animation: develop 0.9s ease-out; }
+}
+
+@keyframes develop {
+  from {
+    filter: brightness(3) saturate(0);
+    scale: 1.04;
+  }
+}
+
+.verdict {
+  --rosette-width: 4.2rem;
+  display: flex;
+  flex: 0 0 18rem;
+  flex-direction: column;
+  align-items: center;
+  gap: 0.5rem;
+  text-align: center;
+}
+
+h1, p { margin: 0; }
+
+h1 {
+  font-size: 2rem;
+  outline: none;
+}
+
+dl {
+  display: grid;
+  grid-template-columns: 1fr auto;
+  gap: 0.25rem;
+  width: 100%;
+  margin: 0.5rem 0;
+  padding: 0.7rem 0.25rem;
+  border-block: 2px dashed var(--thread);
+  text-align: left;
+}
+
+dd {
+  margin: 0;
+  font-weight: 700;
+  text-align: right;
+}
+
+button {
+  width: 100%;
+  min-height: 2.6rem;
+}
+
+h2 { margin: 1.75rem 0 0.6rem; }
+
+.roll {
+  margin: 0;
+  padding: 0;
+  columns: 18rem;
+  list-style: none;
+}
+
+.roll li {
+  margin: 0;
+  padding: 0.15rem 0;
+}
+
+.roll b { margin-right: 0.3em; }
+
+.left-out {
+  color: var(--muted-foreground);
+  font-style: italic;
+}
+
+@media (max-width: 860px) {
+  .ending { padding: 0.9rem; }
+  .top { flex-direction: column; }
+  canvas { max-width: 100%; }
+
+  .verdict {
+    flex: none;
+    width: min(100%, 22rem);
+  }
+}

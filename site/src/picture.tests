@@ -1,0 +1,78 @@
+import test_tabs { BrowserTab, becomes_true, css, wait }
+import ./camera { Flat }
+import ./player { counts, start_ride }
+import ./routes { Route }
+
+with test_tabs
+
+fn throw_many(tab: BrowserTab, count: Int) {
+  for _ in 0..2 * count { tab.press("space") }
+}
+
+// The pin starts at the nearest person, and is moved back from there to allow for the drift.
+fn throw_well(tab: BrowserTab, outward: Str) {
+  tab.press("space")
+  for _ in 0..11 { tab.press("left") }
+  for _ in 0..2 { tab.press(outward) }
+  tab.press("space")
+}
+
+// Robin catches two, Pip catches one, and the other twelve are dropped at Old Fen's side.
+fn play_to_the_picture() -> BrowserTab {
+  tab = start_ride()
+  wait(5s)
+  for _ in 0..2 { throw_well(tab, "up") }
+  wait(2s)
+  throw_well(tab, "down")
+  wait(4s)
+  throw_many(tab, 12)
+  expect tab.is_disabled("Pause and aim")
+  expect becomes_true(6s, () => tab.is_visible("Who got what"))
+  tab
+}
+
+// The color at a point that's measured from this person's feet.
+fn color_beside(tab: BrowserTab, person: Int, offset: Flat) -> Text {
+  seats = seating.arrange(Route.thimble_lane.parade().crowd)
+  seat = seats.seats.first_where(seat => seat.person == person) else panic("no seat")
+  pixel = (seat.feet + offset) * (tab.bounding_box(css("canvas")).width / seats.size.x)
+  color = tab.color_at(css("canvas"), pixel.x, pixel.y)
+  "#{color.r.hex(2)}{color.g.hex(2)}{color.b.hex(2)}"
+}
+
+test "the picture, the figures and the list all show who got what" {
+  set_time_limit(120s)
+  tab = play_to_the_picture()
+  expect tab.texts(css("h1")) == ["2 of 12 pleased"]
+  expect tab.texts(css("dd")) == ["1 of 5", "3", "12", "0"]
+  expect tab.texts(css("li"))[..3]
+    == ["Robin red heart and yellow star", "Pip teal fish", "Jules nothing"]
+  expect tab.count(css("li")) == 12 and tab.count(css(".left-out")) == 10
+
+  expect color_beside(tab, 0, Flat { x: -0.5, y: -1.66 }) == "#e8384f"
+  expect color_beside(tab, 0, Flat { x: 0.54, y: -1.68 }) == "#ffc531"
+  expect color_beside(tab, 1, Flat { x: -0.52, y: -1.09 }) == "#14b3a3"
+  expect color_beside(tab, 2, Flat { x: -0.52, y: -1.7 }) == "#cfe8ea"
+
+  tab.press("space")
+  tab.click("Save the picture")
+  expect becomes_true(5s, () => tab.downloads().size == 1)
+  expect tab.downloads()[0].name == "Thimble Lane.png"
+    and tab.downloads()[0].body[1..4] == "PNG".bytes
+
+  tab.click("Ride again")
+  expect counts(tab) == ["0 of 12", "15", "0", "0"]
+}
+
+test "a ride with no throws ends with a full basket, and leads on to the next street" {
+  set_time_limit(120s)
+  tab = start_ride()
+
+  // Sixty meters take 31.6 seconds.
+  wait(31500ms)
+  expect not tab.is_visible("Who got what")
+  wait(250ms)
+  expect tab.texts(css("dd")) == ["0 of 5", "0", "0", "15"]
+  tab.click("On to Bobbin Bend")
+  expect counts(tab) == ["0 of 18", "21", "0", "0"]
+}
