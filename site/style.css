@@ -3,7 +3,6 @@
 @palette { color: #c23a52; gray: warm }
 
 :root {
-  color-scheme: light;
   --ink: #3b2b3a;
   --cream: #fff8ea;
   --linen: #f3e7cf;

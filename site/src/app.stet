@@ -1,26 +1,26 @@
+import widgets/dialog
 import ./caption { Caption }
 import ./controls { Controls }
 import ./game
+import ./menu { Menu }
 import ./picture { Picture }
 import ./scoreboard { Scoreboard }
 import ./stage { Stage }
 
 view Page() {
-  <main on.keydown={if game.phase != :picture { controls.press(event) }}>
-    match game.phase {
-      :riding | :aiming => <Ride/>
-      :picture => <Picture/>
-    }
+  <main class="light" on.keydown={if game.is_on_board { controls.press(event) }}>
+    if game.phase == :picture { <Picture/> } else { <Street/> }
+    <dialog.ConfirmDialog/>
   </main>
 }
 
-view Ride() {
+view Street() {
   <div class="game">
-    <Scoreboard/>
+    if game.is_on_board { <Scoreboard/> }
     <div class="stage" class.paused={game.phase == :aiming}>
       <Stage/>
-      <Caption/>
+      if game.is_on_board { <Caption/> } else { <Menu/> }
     </div>
-    <Controls/>
+    if game.is_on_board { <Controls/> }
   </div>
 }

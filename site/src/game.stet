@@ -1,18 +1,25 @@
 // The state of the page, and everything that the player can do to it.
+import widgets/dialog
+import ./autopilot
 import ./flight { Arc, Throw, longest_throw }
-import ./parade { ticks_a_second }
+import ./parade { Parade, ticks_a_second }
+import ./records
 import ./routes { Route }
 import ./vector { Vector }
 
 // Once the basket is empty, the rest of the street goes by this many times faster.
 const hurry = 8.0
 
-// Time only passes while she's riding.
-pub type Phase = riding | aiming | picture
+const demo_route = Route.grand_parade
 
-pub var phase = Phase.riding
-pub var route = Route.thimble_lane
-pub var parade = @route.parade()
+// The parade behind the menu starts where the crowd does.
+const demo_start_seconds = 2.5
+
+pub type Phase = menu | riding | aiming | picture
+
+pub var phase = Phase.menu
+pub var route = demo_route
+pub var parade = demo_parade()
 pub var plan = Throw { aim: Vector {}, arc: :toss }
 
 // Time that has passed, but is too short to make a tick.
@@ -20,9 +27,43 @@ var spare_seconds = 0.0
 
 pub live now = @parade.now() + @spare_seconds
 
+pub live is_on_board = @phase is :riding | :aiming
+
+fn demo_parade() -> Parade {
+  var demo = demo_route.parade()
+  while demo.now() < demo_start_seconds { demo.tick() }
+  demo
+}
+
+pub fn show_menu() {
+  @route = demo_route
+  @parade = demo_parade()
+  @phase = :menu
+}
+
+// The float waits while the question is open.
+pub action leave() {
+  skip if running
+
+  if @parade.basket.thrown > 0 {
+    detail = "This ride's score won't be kept."
+    if not await dialog.confirm(
+      "Leave the parade?",
+      detail: detail,
+      accept: "Leave",
+      decline: "Stay",
+    ) {
+      return
+    }
+  }
+
+  show_menu()
+}
+
 pub fn start(chosen: Route) {
   @route = chosen
   @parade = chosen.parade()
+  @plan.arc = :toss
   @spare_seconds = 0.0
   @phase = :riding
 }
@@ -32,9 +73,25 @@ live is_quiet =
   not @parade.basket.fates.has(:in_air) and @parade.news.all(news => @parade.now() - news.at > 1.0)
 
 pub fn advance(seconds: F64) {
-  if @phase != :riding { return }
+  match @phase {
+    :menu => run_demo(seconds)
+    :riding => if not leave.running { ride(seconds) }
+    :aiming | :picture => return
+  }
+}
+
+fn run_demo(seconds: F64) {
+  if Window.matches_media("(prefers-reduced-motion: reduce)") { return }
+  run_parade(seconds)
+  if @parade.is_over() { show_menu() }
+}
+
+fn ride(seconds: F64) {
   run_parade(if @parade.basket.is_empty() and @is_quiet { seconds * hurry } else { seconds })
-  if @parade.is_over() and @is_quiet { @phase = :picture }
+  if @parade.is_over() and @is_quiet {
+    @phase = :picture
+    records.note(@route, @parade.basket.score())
+  }
 }
 
 fn run_parade(seconds: F64) {
@@ -43,6 +100,7 @@ fn run_parade(seconds: F64) {
   while @spare_seconds >= tick_seconds {
     @spare_seconds -= tick_seconds
     @parade.tick()
+    if @phase == :menu { autopilot.steer(edit @parade) }
   }
 }
 

@@ -6,6 +6,7 @@ import ./basket { Basket }
 import ./favors
 import ./game
 import ./medals
+import ./records
 import ./rosette { Rosette }
 import ./seating
 
@@ -74,12 +75,15 @@ view Verdict() {
       <dd>"{@tally.dropped}"</dd>
       <dt>"Still in the basket"</dt>
       <dd>"{@tally.in_basket}"</dd>
+      <dt>"Best on this street"</dt>
+      <dd>"{records.best(game.route) else @score}"</dd>
     </dl>
     if game.route.next() is some(next) {
       <button class="primary" on.click={game.start(next)}>"On to {next.title}"</button>
     }
     <button on.click={game.start(game.route)}><Icon name={icons.rotate_ccw}/>"Ride again"</button>
     <button on.click={await save_picture()}><Icon name={icons.download}/>"Save the picture"</button>
+    <button on.click={game.show_menu()}><Icon name={icons.arrow_left}/>"All streets"</button>
   </section>
 }
 

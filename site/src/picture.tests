@@ -44,7 +44,7 @@ test "the picture, the figures and the list all show who got what" {
   set_time_limit(120s)
   tab = play_to_the_picture()
   expect tab.texts(css("h1")) == ["2 of 12 pleased"]
-  expect tab.texts(css("dd")) == ["1 of 5", "3", "12", "0"]
+  expect tab.texts(css("dd")) == ["1 of 5", "3", "12", "0", "2"]
   expect tab.texts(css("li"))[..3]
     == ["Robin red heart and yellow star", "Pip teal fish", "Jules nothing"]
   expect tab.count(css("li")) == 12 and tab.count(css(".left-out")) == 10
@@ -62,6 +62,8 @@ test "the picture, the figures and the list all show who got what" {
 
   tab.click("Ride again")
   expect counts(tab) == ["0 of 12", "15", "0", "0"]
+  tab.reload()
+  expect tab.texts(css("small"))[0] == "Best: 2 of 12"
 }
 
 test "a ride with no throws ends with a full basket, and leads on to the next street" {
@@ -72,7 +74,7 @@ test "a ride with no throws ends with a full basket, and leads on to the next st
   wait(31500ms)
   expect not tab.is_visible("Who got what")
   wait(250ms)
-  expect tab.texts(css("dd")) == ["0 of 5", "0", "0", "15"]
+  expect tab.texts(css("dd")) == ["0 of 5", "0", "0", "15", "0"]
   tab.click("On to Bobbin Bend")
   expect counts(tab) == ["0 of 18", "21", "0", "0"]
 }

@@ -9,6 +9,12 @@ pub const street = css(".street")
 // Thimble Lane starts with 22 m of straight, so after t seconds the seamstress is at x = 1.9t -
 // 0.9.
 pub fn start_ride(has_touch: Bool = false) -> BrowserTab {
+  tab = open_menu(has_touch: has_touch)
+  tab.click("Ride Thimble Lane")
+  tab
+}
+
+pub fn open_menu(has_touch: Bool = false) -> BrowserTab {
   tab = open_blank_tab()
   if has_touch { tab.add_touch_screen() }
   tab.resize(900, 600)

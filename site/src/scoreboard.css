@@ -1,8 +1,8 @@
 .scoreboard {
   display: flex;
   align-items: center;
-  gap: 0.25rem 1.5rem;
-  padding: 0.5rem 1.25rem;
+  gap: 0.25rem 0.4rem;
+  padding: 0.5rem 0.75rem;
   background: var(--cream);
   border-bottom: 2px dashed var(--thread);
 }
@@ -45,6 +45,7 @@ dd {
   position: relative;
   flex: 1;
   height: 36px;
+  margin-inline: 1rem;
   background: linear-gradient(#5c7ba1, #5c7ba1) center / 100% 6px no-repeat;
 }
 
@@ -87,7 +88,10 @@ dd {
     padding-inline: 0.75rem;
   }
 
-  h1 { font-size: 1.15rem; }
+  h1 {
+    flex: 1;
+    font-size: 1.15rem;
+  }
 
   .counts {
     order: 1;

@@ -1,10 +1,14 @@
 // The bar above the street: how far the float has come, and how the favors have gone.
+import icons { Icon }
 import ./game
 
 pub view Scoreboard() {
   live tally = game.parade.basket.tally()
 
   <header class="scoreboard">
+    <button class="ghost icon" aria-label="All streets" title="All streets" on.click={game.leave()}>
+      <Icon name={icons.arrow_left}/>
+    </button>
     <h1>{game.route.title}</h1>
     <Ribbon/>
     <dl class="counts">

@@ -1,0 +1,50 @@
+// The first screen, which lies over a parade that plays itself.
+import ./game
+import ./medals
+import ./records
+import ./rosette { Rosette }
+import ./routes { Route }
+
+pub view Menu() {
+  <div class="menu">
+    <header>
+      <h1>"Throws from the Float"</h1>
+      <p>
+        "One basket of favors, and a whole street to please. Allow for the float's speed, "
+        "and for the tall people who catch everything meant for children."
+      </p>
+    </header>
+    <nav aria-label="Streets">
+      for route in Route.all { <StreetCard route={route}/> }
+    </nav>
+  </div>
+}
+
+view StreetCard(route: Route) {
+  live best = records.best(route)
+  live is_suggested =
+    route == (Route.all.first_where(other => records.best(other) is none) else :thimble_lane)
+
+  <button
+    class="plain street-card"
+    class.suggested={@is_suggested}
+    aria-label="Ride {route.title}"
+    autofocus={@is_suggested}
+    on.click={game.start(route)}
+  >
+    <span class="words">
+      <strong>{route.title}</strong>
+      <span class="blurb">{route.blurb}</span>
+      <small>
+        if @best is some(score) {
+          "Best: {score} of {route.crowd_size()}"
+        } else {
+          "{route.crowd_size()} people, {route.favors} favors"
+        }
+      </small>
+    </span>
+    if @best is some(score) {
+      <Rosette medal={medals.medal_for(score, route.crowd_size())}/>
+    }
+  </button>
+}

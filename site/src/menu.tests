@@ -1,0 +1,65 @@
+import test_tabs { css, role, wait }
+import ./player { counts, open_menu, progress, start_ride }
+
+with test_tabs
+
+const slot = "throws-from-the-float"
+
+test "the menu lists the streets, and its own parade is no part of the player's" {
+  tab = open_menu()
+  expect tab.texts(css("small")) == [
+    "12 people, 15 favors",
+    "18 people, 21 favors",
+    "22 people, 24 favors",
+    "29 people, 30 favors",
+  ]
+
+  wait(3s)
+  tab.click("Ride Grand Parade")
+  expect counts(tab) == ["0 of 29", "30", "0", "0"] and progress(tab) == "0"
+  expect tab.stored(:local, slot) is none
+}
+
+test "Space starts the first street, and doesn't also pause it" {
+  tab = open_menu()
+  tab.press("space")
+  expect tab.texts(css("h1")) == ["Thimble Lane"] and tab.is_visible("Pause and aim")
+}
+
+test "saved scores show their rosettes, and one that's impossible is ignored" {
+  tab = open_menu()
+  tab.store(:local, slot, `{"best_scores":{"thimble_lane":12,"bobbin_bend":9,"cobble_hill":23}}`)
+  tab.reload()
+  expect tab.texts(css("small"))[..3] == ["Best: 12 of 12", "Best: 9 of 18", "22 people, 24 favors"]
+  expect tab.count(css(".rosette-gold")) == 1 and tab.count(css(".rosette-bronze")) == 1
+  expect tab.is_focused("Ride Cobble Hill")
+}
+
+test "a worse ride leaves the best score alone" {
+  set_time_limit(120s)
+  tab = start_ride()
+  tab.store(:local, slot, `{"best_scores":{"thimble_lane":7}}`)
+  for _ in 0..30 { tab.press("space") }
+  wait(8s)
+
+  // From the start of the street, only Robin is in range.
+  expect tab.texts(css("h1")) == ["1 of 12 pleased"] and tab.texts(css("dd")).last() == "7"
+  tab.click("All streets")
+  expect tab.texts(css("small"))[0] == "Best: 7 of 12"
+}
+
+test "leaving after a throw asks first, and the float waits for the answer" {
+  tab = start_ride()
+  tab.press("space")
+  tab.press("space")
+  tab.click("All streets")
+  wait(2s)
+  tab.click("Stay")
+  expect progress(tab) == "0" and counts(tab)[1] == "14"
+  wait(1s)
+  expect progress(tab) == "3"
+
+  tab.click("All streets")
+  tab.click(role(:button, "Leave"))
+  expect tab.texts(css("small"))[0] == "12 people, 15 favors"
+}
