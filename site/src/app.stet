@@ -2,6 +2,7 @@ import widgets/dialog
 import ./caption { Caption }
 import ./controls { Controls }
 import ./game
+import ./help { Help }
 import ./menu { Menu }
 import ./picture { Picture }
 import ./scoreboard { Scoreboard }
@@ -10,6 +11,7 @@ import ./stage { Stage }
 view Page() {
   <main class="light" on.keydown={if game.is_on_board { controls.press(event) }}>
     if game.phase == :picture { <Picture/> } else { <Street/> }
+    if game.shows_help { <Help on.close={game.show_help(false)}/> }
     <dialog.ConfirmDialog/>
   </main>
 }

@@ -4,7 +4,7 @@ import ./flight { Arc }
 import ./game
 import ./vector { Vector }
 
-pub type Move = aim_or_throw | ride_on | choose(Arc) | nudge(Vector)
+pub type Move = aim_or_throw | ride_on | choose(Arc) | nudge(Vector) | help
 
 const nudge_step = 0.2
 
@@ -18,6 +18,7 @@ pub const commands: List<Command<Move>> = [
   Command { id: :choose(:toss), label: "Toss", keys: "2" },
   Command { id: :choose(:lob), label: "Lob", keys: "3" },
   Command { id: :ride_on, label: "Ride on without throwing", keys: "escape" },
+  Command { id: :help, label: "How to play", keys: "?" },
 ]
 
 var listener = shortcuts.Listener()
@@ -34,6 +35,7 @@ pub fn press(event: KeyEvent) {
     :ride_on => game.ride_on()
     :choose(arc) => game.choose_arc(arc)
     :nudge(step) => game.nudge_aim(step)
+    :help => game.show_help(true)
   }
 }
 

@@ -21,6 +21,7 @@ pub var phase = Phase.menu
 pub var route = demo_route
 pub var parade = demo_parade()
 pub var plan = Throw { aim: Vector {}, arc: :toss }
+pub var shows_help = false
 
 // Time that has passed, but is too short to make a tick.
 var spare_seconds = 0.0
@@ -34,6 +35,8 @@ fn demo_parade() -> Parade {
   while demo.now() < demo_start_seconds { demo.tick() }
   demo
 }
+
+pub fn show_help(is_shown: Bool) { @shows_help = is_shown }
 
 pub fn show_menu() {
   @route = demo_route
@@ -75,7 +78,7 @@ live is_quiet =
 pub fn advance(seconds: F64) {
   match @phase {
     :menu => run_demo(seconds)
-    :riding => if not leave.running { ride(seconds) }
+    :riding => if not leave.running and not @shows_help { ride(seconds) }
     :aiming | :picture => return
   }
 }

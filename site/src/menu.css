@@ -39,6 +39,8 @@ p {
   line-height: 1.35;
 }
 
+header button { margin-top: 0.6rem; }
+
 nav {
   display: grid;
   grid-template-columns: repeat(4, 1fr);

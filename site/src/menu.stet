@@ -13,6 +13,7 @@ pub view Menu() {
         "One basket of favors, and a whole street to please. Allow for the float's speed, "
         "and for the tall people who catch everything meant for children."
       </p>
+      <button class="small" on.click={game.show_help(true)}>"How to play"</button>
     </header>
     <nav aria-label="Streets">
       for route in Route.all { <StreetCard route={route}/> }

@@ -16,7 +16,7 @@ h1 {
 .counts {
   display: flex;
   gap: 1.25rem;
-  margin: 0;
+  margin: 0 0.5rem 0 0;
   text-align: center;
   white-space: nowrap;
 }

@@ -20,6 +20,14 @@ pub view Scoreboard() {
       <div><dt>"Caught"</dt><dd>"{@tally.caught}"</dd></div>
       <div><dt>"Dropped"</dt><dd>"{@tally.dropped}"</dd></div>
     </dl>
+    <button
+      class="ghost icon"
+      aria-label="How to play"
+      title="How to play"
+      on.click={game.show_help(true)}
+    >
+      <Icon name={icons.circle_question_mark}/>
+    </button>
   </header>
 }
 

@@ -1,0 +1,32 @@
+// How to play.
+import widgets/dialog
+import widgets/shortcuts
+import ./controls
+
+pub view Help(on.close) {
+  <dialog.Dialog aria-label="How to play" on.close={on.close()}>
+    <h2 tabindex="-1" autofocus>"How to play"</h2>
+    <ol>
+      <li>
+        <b>"Press on the street to pause. "</b>
+        "Drag the blue pin to where you'd throw if the float were standing still."
+      </li>
+      <li>
+        <b>"Allow for the float. "</b>
+        "The gold beads show its drift, and the red thread shows the flight. "
+        "Later streets show less of both."
+      </li>
+      <li>
+        <b>"Watch the top hats. "</b>
+        "They run for anything near them. Lob a decoy to one side, pause again once they've "
+        "gone for it, and dart a favor to the child."
+      </li>
+    </ol>
+    <p>
+      "A favor goes to the first free hand that can reach it, and nobody holds more than two. "
+      "You score one point for each person pleased, so a second catch adds nothing."
+    </p>
+    <shortcuts.Sheet commands={controls.commands}/>
+    <footer><button class="primary" on.click={on.close()}>"Got it"</button></footer>
+  </dialog.Dialog>
+}
