@@ -2,9 +2,10 @@
 import widgets/shortcuts { Command }
 import ./flight { Arc }
 import ./game
+import ./sound
 import ./vector { Vector }
 
-pub type Move = aim_or_throw | ride_on | choose(Arc) | nudge(Vector) | help
+pub type Move = aim_or_throw | ride_on | choose(Arc) | nudge(Vector) | help | mute
 
 const nudge_step = 0.2
 
@@ -18,6 +19,7 @@ pub const commands: List<Command<Move>> = [
   Command { id: :choose(:toss), label: "Toss", keys: "2" },
   Command { id: :choose(:lob), label: "Lob", keys: "3" },
   Command { id: :ride_on, label: "Ride on without throwing", keys: "escape" },
+  Command { id: :mute, label: "Turn sound off or on", keys: "m" },
   Command { id: :help, label: "How to play", keys: "?" },
 ]
 
@@ -35,6 +37,7 @@ pub fn press(event: KeyEvent) {
     :ride_on => game.ride_on()
     :choose(arc) => game.choose_arc(arc)
     :nudge(step) => game.nudge_aim(step)
+    :mute => sound.toggle()
     :help => game.show_help(true)
   }
 }

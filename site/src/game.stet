@@ -5,6 +5,7 @@ import ./flight { Arc, Throw, longest_throw }
 import ./parade { Parade, ticks_a_second }
 import ./records
 import ./routes { Route }
+import ./sound
 import ./vector { Vector }
 
 // Once the basket is empty, the rest of the street goes by this many times faster.
@@ -90,9 +91,18 @@ fn run_demo(seconds: F64) {
 }
 
 fn ride(seconds: F64) {
-  run_parade(if @parade.basket.is_empty() and @is_quiet { seconds * hurry } else { seconds })
+  heard = @parade.news.size
+  if @parade.basket.is_empty() and @is_quiet {
+    run_parade(seconds * hurry)
+  } else {
+    sound.march(@now, @now + seconds)
+    run_parade(seconds)
+  }
+
+  for news in @parade.news[heard..] { sound.come_down(news.outcome) }
   if @parade.is_over() and @is_quiet {
     @phase = :picture
+    sound.fanfare()
     records.note(@route, @parade.basket.score())
   }
 }
@@ -126,7 +136,9 @@ fn set_aim(aim: Vector) {
 pub fn choose_arc(arc: Arc) { @plan.arc = arc }
 
 pub fn throw() {
-  if @phase == :aiming and @parade.throw(@plan) { @phase = :riding }
+  if @phase != :aiming or not @parade.throw(@plan) { return }
+  @phase = :riding
+  sound.throw()
 }
 
 pub fn ride_on() {

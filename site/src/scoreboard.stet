@@ -1,14 +1,13 @@
 // The bar above the street: how far the float has come, and how the favors have gone.
 import icons { Icon }
 import ./game
+import ./sound
 
 pub view Scoreboard() {
   live tally = game.parade.basket.tally()
 
   <header class="scoreboard">
-    <button class="ghost icon" aria-label="All streets" title="All streets" on.click={game.leave()}>
-      <Icon name={icons.arrow_left}/>
-    </button>
+    <Tool label="All streets" on.press={game.leave()}><Icon name={icons.arrow_left}/></Tool>
     <h1>{game.route.title}</h1>
     <Ribbon/>
     <dl class="counts">
@@ -20,15 +19,22 @@ pub view Scoreboard() {
       <div><dt>"Caught"</dt><dd>"{@tally.caught}"</dd></div>
       <div><dt>"Dropped"</dt><dd>"{@tally.dropped}"</dd></div>
     </dl>
-    <button
-      class="ghost icon"
-      aria-label="How to play"
-      title="How to play"
-      on.click={game.show_help(true)}
+    <Tool
+      label={if sound.is_muted { "Turn sound on" } else { "Turn sound off" }}
+      on.press={sound.toggle()}
     >
+      <Icon name={if sound.is_muted { icons.volume_x } else { icons.volume_2 }}/>
+    </Tool>
+    <Tool label="How to play" on.press={game.show_help(true)}>
       <Icon name={icons.circle_question_mark}/>
-    </button>
+    </Tool>
   </header>
+}
+
+view Tool(label: Str, children: view(), on.press) {
+  <button class="ghost icon" aria-label={label} title={label} on.click={on.press()}>
+    children()
+  </button>
 }
 
 // The street in miniature, with a bead for each person, so that the player can ration the basket.
