@@ -7,15 +7,26 @@
   --cream: #fff8ea;
   --linen: #f3e7cf;
   --thread: #c9a877;
+  --font-size: 15px;
   --radius: 12px;
   --font-heading: "Iowan Old Style", "Palatino Linotype", Palatino, Georgia, serif;
 }
 
-body {
-  margin: 0;
+main {
+  min-height: 100dvh;
   background: var(--linen);
   color: var(--ink);
 }
+
+button:not(.primary, .ghost, .plain, [aria-pressed="true"]) {
+  border: 1.5px solid var(--thread);
+  background: #fffdf6;
+  color: var(--ink);
+
+  &:hover:enabled { background: #ffe2a0; }
+}
+
+dialog { background: var(--cream); }
 
 .game {
   display: flex;

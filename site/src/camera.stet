@@ -29,6 +29,16 @@ pub fn Camera.following(street: Street, now: F64, width: F64, height: F64) -> Ca
   Camera { corner: focus - Flat { x: size.x * 0.5, y: size.y * 0.6 }, size, scale }
 }
 
+// The same view from further off, with more of the extra room below the street than above.
+pub fn Camera.pulled_back(self, factor: F64) -> Camera {
+  size = @size * factor
+  Camera {
+    corner: @corner - Flat { x: (size.x - @size.x) * 0.5, y: (size.y - @size.y) * 0.4 },
+    size,
+    scale: @scale / factor,
+  }
+}
+
 pub fn Camera.pixel_of(self, point: Vector) -> Flat { (flatten(point) - @corner) * @scale }
 
 pub fn Camera.ground_under(self, pixel: Flat) -> Vector {

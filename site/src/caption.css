@@ -1,6 +1,6 @@
 .caption {
   position: absolute;
-  inset: auto 0.75rem 0.6rem;
+  inset: 0.6rem 0.75rem auto;
   z-index: 1;
   margin: 0;
   text-align: center;

@@ -1,4 +1,4 @@
-// The line of words at the foot of the street.
+// The line of words at the top of the street.
 import ./commentary
 import ./game
 
@@ -11,7 +11,7 @@ fn while_aiming() -> Text {
   motion = commentary.motion(parade.street, parade.now())
   if commentary.advice(parade, game.plan) is some(advice) { return "{motion} {advice}" }
   if parade.basket.thrown >= 2 { return motion }
-  "{motion} Drag the blue pin to aim. The gold beads show how the float will carry your throw."
+  "{motion} Drag the blue pin, allow for the drift that the gold beads show, and press Throw."
 }
 
 fn while_riding() -> Text {

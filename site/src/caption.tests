@@ -5,7 +5,7 @@ with test_tabs
 
 fn caption(tab: BrowserTab) -> Text { tab.texts(role(:status)).join("") }
 
-// Lofty Sam stands at (27.4, -4.3), and Wren is behind at (27.9, -5.6).
+// Lofty Sam stands at (27.4, -4.3), and Wren is behind at (28.2, -5.6).
 test "following the advice gets a favor past Lofty Sam to Wren" {
   tab = start_ride()
   wait(14s)
@@ -18,7 +18,7 @@ test "following the advice gets a favor past Lofty Sam to Wren" {
   wait(1s)
 
   tab.click("Dart")
-  pin(tab, 15.0, 27.0, -6.2)
+  pin(tab, 15.0, 27.3, -6.2)
   expect caption(tab)
     .ends_with("Lofty Sam has gone for the decoy. Now dart one just past Wren's feet!")
   tab.click("Throw")
@@ -32,7 +32,7 @@ test "without a decoy Lofty Sam takes two, and only the first of them scores" {
   tab = start_ride()
   wait(14s)
   for _ in 0..2 {
-    pin(tab, 14.0, 25.9, -6.0)
+    pin(tab, 14.0, 26.1, -6.0)
     tab.click("Throw")
   }
 

@@ -1,5 +1,5 @@
 import test_tabs { css, wait }
-import ./player { color_of, counts, point_at, progress, start_ride, street }
+import ./player { color_of, counts, open_menu, pin, point_at, progress, start_ride, street }
 
 with test_tabs
 
@@ -83,4 +83,16 @@ test "Space throws, even when another button was the last to be clicked" {
   tab.press("space")
   expect counts(tab)[1] == "14"
   expect tab.texts(css("[aria-pressed=true]")) == ["Lob"]
+}
+
+test "the ring that gives the landing away is gone from the later streets" {
+  tab = open_menu()
+  tab.click("Ride Grand Parade")
+  pin(tab, 0.0, -1.0, -4.0)
+  wait(250ms)
+  expect color_of(tab, 0.0, Vector { x: -1.0, y: -4.0, z: 0.75 }) == pin_blue
+
+  // A toss drifts 1.15 s × 3 m/s = 3.45 m, in 13 steps from bead to bead.
+  expect color_of(tab, 0.0, Vector { x: -1.0 + 2.0 * 3.45 / 13.0, y: -4.0 }) == "#f2b33d"
+  expect color_of(tab, 0.0, Vector { x: 2.79, y: -4.0 }) == "#eddfc2"
 }

@@ -8,3 +8,20 @@ ol {
   gap: 0.4rem;
   padding-left: 1.25rem;
 }
+
+.help {
+  width: 42rem;
+  max-width: calc(100vw - 2rem);
+}
+
+.keys {
+  display: block;
+  columns: 16rem;
+  column-gap: 2rem;
+}
+
+.keys > :global(div) { break-inside: avoid; }
+
+@media (hover: none) {
+  .keys { display: none; }
+}

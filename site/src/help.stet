@@ -4,7 +4,7 @@ import widgets/shortcuts
 import ./controls
 
 pub view Help(on.close) {
-  <dialog.Dialog aria-label="How to play" on.close={on.close()}>
+  <dialog.Dialog class="help" aria-label="How to play" on.close={on.close()}>
     <h2 tabindex="-1" autofocus>"How to play"</h2>
     <ol>
       <li>
@@ -26,7 +26,7 @@ pub view Help(on.close) {
       "A favor goes to the first free hand that can reach it, and nobody holds more than two. "
       "You score one point for each person pleased, so a second catch adds nothing."
     </p>
-    <shortcuts.Sheet commands={controls.commands}/>
+    <shortcuts.Sheet class="keys" commands={controls.commands}/>
     <footer><button class="primary" on.click={on.close()}>"Got it"</button></footer>
   </dialog.Dialog>
 }

@@ -103,7 +103,19 @@ small {
 }
 
 @media (max-width: 560px), (max-height: 560px) {
-  .street-card { --rosette-width: 1.5rem; padding: 0.9rem; }
+  .street-card {
+    --rosette-width: 1.5rem;
+    padding: 0.9rem;
+  }
+
   strong { font-size: 1.05rem; }
+  strong::after { content: none; }
   .blurb { display: none; }
+}
+
+@media (min-width: 640px) and (max-height: 560px) {
+  header { padding-block: 0.6rem 0.9rem; }
+  h1 { font-size: 1.7rem; }
+  p { font-size: 0.9rem; }
+  nav { grid-template-columns: repeat(4, 1fr); }
 }

@@ -5,7 +5,7 @@ import ./flight { Flight, Throw }
 import ./spectator { Chase, Spectator }
 import ./street { Street }
 
-// At this rate the fastest favor moves about 15 cm in a tick, which is far less than an arm.
+// At this rate the fastest favor moves about 17 cm in a tick, which is far less than an arm.
 pub const ticks_a_second = 120
 
 // What became of a favor. A repeat is a catch by someone who already had one.

@@ -19,7 +19,6 @@ canvas {
   max-height: max(80dvh, 22rem);
   border-radius: 6px;
   box-shadow: 0 8px 24px rgb(59 43 58 / 0.3);
-  rotate: -0.6deg;
 }
 
 @media (prefers-reduced-motion: no-preference) {
@@ -61,6 +60,11 @@ dl {
   text-align: left;
 }
 
+dt {
+  font-size: inherit;
+  color: inherit;
+}
+
 dd {
   margin: 0;
   font-weight: 700;
@@ -72,7 +76,10 @@ button {
   min-height: 2.6rem;
 }
 
-h2 { margin: 1.75rem 0 0.6rem; }
+h2 {
+  margin: 1.75rem 0 0.6rem;
+  font: bold 1.4rem var(--font-heading);
+}
 
 .roll {
   margin: 0;

@@ -40,6 +40,17 @@ fn color_beside(tab: BrowserTab, person: Int, offset: Flat) -> Text {
   "#{color.r.hex(2)}{color.g.hex(2)}{color.b.hex(2)}"
 }
 
+// Chromium encodes a picture in real time, which the test's own clock doesn't wait for. Each look
+// at the canvas takes a little real time.
+fn wait_for_download(tab: BrowserTab) {
+  for _ in 0..5000 {
+    if not tab.downloads().is_empty() { return }
+
+    _ = tab.color_at(css("canvas"), 1.0, 1.0)
+    wait(10ms)
+  }
+}
+
 test "the picture, the figures and the list all show who got what" {
   set_time_limit(120s)
   tab = play_to_the_picture()
@@ -49,14 +60,15 @@ test "the picture, the figures and the list all show who got what" {
     == ["Robin red heart and yellow star", "Pip teal fish", "Jules nothing"]
   expect tab.count(css("li")) == 12 and tab.count(css(".left-out")) == 10
 
-  expect color_beside(tab, 0, Flat { x: -0.5, y: -1.66 }) == "#e8384f"
-  expect color_beside(tab, 0, Flat { x: 0.54, y: -1.68 }) == "#ffc531"
-  expect color_beside(tab, 1, Flat { x: -0.52, y: -1.09 }) == "#14b3a3"
-  expect color_beside(tab, 2, Flat { x: -0.52, y: -1.7 }) == "#cfe8ea"
+  expect color_beside(tab, 0, Flat { x: -0.56, y: -1.62 }) == "#e8384f"
+  expect color_beside(tab, 0, Flat { x: 0.6, y: -1.64 }) == "#ffc531"
+  expect color_beside(tab, 1, Flat { x: -0.58, y: -1.06 }) == "#14b3a3"
+  expect color_beside(tab, 2, Flat { x: -0.58, y: -1.66 }) == "#cfe8ea"
 
   tab.press("space")
   tab.click("Save the picture")
-  expect becomes_true(5s, () => tab.downloads().size == 1)
+  wait_for_download(tab)
+  expect tab.downloads().size == 1
   expect tab.downloads()[0].name == "Thimble Lane.png"
     and tab.downloads()[0].body[1..4] == "PNG".bytes
 

@@ -77,7 +77,7 @@ pub fn Route.places(self) -> List<Place> {
       place("Jules", :grown, 15.8, 4.3),
       place("Old Fen", :seated, 20.0, -4.5),
       place("Lofty Sam", :tall, 28.0, -3.9),
-      place("Wren", :child, 28.8, -5.1),
+      place("Wren", :child, 29.1, -5.1),
       place("Noor", :grown, 36.0, 4.0),
       place("Bo", :child, 38.2, 4.3),
       place("Old Sidney", :seated, 41.0, -4.4),
@@ -111,7 +111,7 @@ pub fn Route.places(self) -> List<Place> {
       place("Old Kerry", :seated, 15.5, -4.6),
       place("Ziggy", :child, 18.5, 4.4),
       place("Lanky Lee", :tall, 25.0, -3.9),
-      place("Nico", :child, 25.8, -5.1),
+      place("Nico", :child, 26.3, -5.1),
       place("Sasha", :grown, 28.0, 4.2),
       place("Alex", :grown, 31.5, -4.3),
       place("Juno", :child, 36.4, 5.1),

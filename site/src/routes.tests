@@ -1,3 +1,4 @@
+import ./camera { tilt }
 import ./flight { Arc, Throw }
 import ./street { half_width }
 
@@ -9,6 +10,17 @@ test "everyone has their own name, and room to stand on the sidewalk" (route: Ro
 
   crowd = route.parade().crowd
   expect crowd.all(a => crowd.count(b => a.home.distance_to(b.home) < 1.0) == 1)
+}
+
+test "nobody is hidden behind someone taller" (route: Route) {
+  crowd = route.parade().crowd
+  hidden = crowd.filter(behind => crowd.any(front => {
+    gap = front.home - behind.home
+    is_covered = front.build.height() - gap.y * tilt > behind.build.shoulder
+    gap.y > 0.0 and gap.x.abs() < 0.75 and is_covered
+  }))
+
+  expect hidden.map(spectator => spectator.name) == []
 }
 
 fn Parade.empty_handed(self) -> List<Spectator> {

@@ -2,11 +2,11 @@
 import ./camera { Flat }
 import ./spectator { Spectator }
 
-const elbow_room = 1.65
+const elbow_room = 1.85
 
 // The room above the back row for the title, below the front one for the favors that nobody got,
 // and under each row for its names.
-const header = 1.9
+const header = 1.8
 const footer = 2.3
 pub const step_height = 0.5
 
@@ -22,7 +22,7 @@ pub fn arrange(crowd: [Spectator]) -> Seating {
 
   var seats = List<Seat>(), steps = List<F64>(), level = header
   for row in tallest_first.chunks(per_row) {
-    level += crowd[row[0]].build.height() + 0.15
+    level += crowd[row[0]].build.height() + 0.22
     steps.push(level)
     for rank, person in row {
       seats.push(Seat { person, feet: Flat { x: width / 2.0 + offset(rank, row.size), y: level } })

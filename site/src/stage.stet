@@ -11,12 +11,18 @@ const longest_frame = 0.25
 
 live props = town.lay_out(game.route.parade().street, Int(game.route))
 
+// The menu takes up the top and the bottom, so the street is shown smaller behind it.
+fn camera_for(width: F64, height: F64) -> Camera {
+  camera = Camera.following(game.parade.street, game.now, width, height)
+  if game.phase == :menu and width > height { camera.pulled_back(1.35) } else { camera }
+}
+
 pub view Stage() {
   // The finger or mouse that is moving the pin.
   var dragging: Int? = none
 
   fn aim(event: PointerEvent) {
-    camera = Camera.following(game.parade.street, game.now, event.width, event.height)
+    camera = camera_for(event.width, event.height)
     game.aim_at(camera.ground_under(Flat { x: event.x, y: event.y }))
   }
 
@@ -61,12 +67,11 @@ fn paint(canvas: HTMLCanvasElement, pen: CanvasRenderingContext2D) {
   }
 
   pen.set_transform(sharpness, 0, 0, sharpness, 0, 0)
-  camera = Camera.following(game.parade.street, game.now, width, height)
   aiming: Guide? = if game.phase == :aiming {
     Guide { plan: game.plan, thread: game.route.thread }
   } else {
     none
   }
 
-  scene.draw(pen, camera, @props, game.parade, game.now, aiming)
+  scene.draw(pen, camera_for(width, height), @props, game.parade, game.now, aiming)
 }

@@ -51,7 +51,7 @@ fn pose(parade: Parade, person: Int, now: F64) -> Figure {
 
     is_waving = to_float.x.abs() < waving_distance and held.size < build.wants
     if not is_waving or (hand == 0 and build != :child) { return figure.lowered(build, side) }
-    at(side * (0.44 + 0.1 * rhythm.sin()), -build.arm * 0.65)
+    at(side * (0.48 + 0.1 * rhythm.sin()), -build.arm * 0.65)
   })
 
   Figure {

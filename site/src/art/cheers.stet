@@ -20,7 +20,7 @@ pub fn draw(pen: Pen, parade: Parade, now: F64) {
 
 // `age` runs from 0 to 1.
 fn draw_one(pen: Pen, parade: Parade, news: News, age: F64) {
-  rise = at(0.0, -0.35 - age * 0.5)
+  rise = at(0.0, -0.5 - age * 0.5)
   match news.outcome {
     :pleased(person) => {
       top = above(parade, person)

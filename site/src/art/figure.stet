@@ -23,7 +23,7 @@ pub data Figure {
 
 // Where a hand goes when it's hanging, and when it's showing off a favor. `side` is -1 or 1.
 pub fn lowered(build: Build, side: F64) -> Flat { at(side * 0.3, build.arm * 0.7) }
-pub fn raised(build: Build, side: F64) -> Flat { at(side * 0.52, -build.arm * 0.4) }
+pub fn raised(build: Build, side: F64) -> Flat { at(side * 0.58, -build.arm * 0.35) }
 
 pub fn draw(pen: Pen, figure: Figure) {
   build = figure.build

@@ -25,12 +25,15 @@ pub fn draw_below(pen: Pen, guide: Guide, parade: Parade) {
   felt.cord(pen, flatten(flight.start.on_ground()), flatten(end.on_ground()), 0.07, felt.shade)
 }
 
-pub fn draw_above(pen: Pen, guide: Guide, parade: Parade) {
+// `scale` is in pixels a meter, and keeps the names large enough to read on a phone.
+pub fn draw_above(pen: Pen, guide: Guide, parade: Parade, scale: F64) {
   for person, spectator in parade.crowd {
     if parade.basket.has_free_hand(person) { draw_reach(pen, spectator) }
   }
 
-  for spectator in parade.crowd { draw_name(pen, spectator, parade.crowd) }
+  for spectator in parade.crowd {
+    draw_name(pen, spectator, parade.crowd, max(0.23, 9.5 / scale))
+  }
 
   flight = Flight(parade.street, parade.now(), guide.plan)
   pin = flatten(flight.start.on_ground() + guide.plan.aim)
@@ -51,7 +54,7 @@ fn draw_reach(pen: Pen, spectator: Spectator) {
 }
 
 // A name goes under its owner's feet, unless that would put it on top of someone who is nearer.
-fn draw_name(pen: Pen, spectator: Spectator, crowd: [Spectator]) {
+fn draw_name(pen: Pen, spectator: Spectator, crowd: [Spectator], size: F64) {
   feet = flatten(spectator.position)
   in_front = crowd.first_where(other => {
     gap = other.position - spectator.position
@@ -65,9 +68,9 @@ fn draw_name(pen: Pen, spectator: Spectator, crowd: [Spectator]) {
   }
 
   if spectator.chase is none {
-    felt.tag(pen, spectator.name, center, 0.23)
+    felt.tag(pen, spectator.name, center, size)
   } else {
-    felt.tag(pen, "{spectator.name}: mine!", center, 0.23, ground: felt.gold)
+    felt.tag(pen, "{spectator.name}: mine!", center, size, ground: felt.gold)
   }
 }
 

@@ -25,7 +25,7 @@ pub fn look_of(name: Str, build: Build, person: Int) -> Look {
   for byte in name.bytes { seed = (seed * 31 + byte) % 1_000_003 }
   var rng = random.new(seed)
   Look {
-    skin: skins[person * 2 % skins.size],
+    skin: skins[(person + person / skins.size) * 2 % skins.size],
     hair: Hair.all[rng.below(if build == :child { 5 } else { 4 })],
     hair_color: if build == :seated { "#c9c6d0" } else { hair_colors[rng.below(hair_colors.size)] },
     shirt: clothes[person * 3 % clothes.size],

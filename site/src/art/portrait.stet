@@ -21,12 +21,23 @@ pub fn draw(pen: Pen, title: Str, parade: Parade, seating: Seating, pixels: F64)
     for seat in seating.seats { draw_sitter(pen, parade, seat) }
     draw_leftovers(pen, parade.basket, size.x, floor)
 
-    heading = "{title}: {parade.basket.score()} of {parade.crowd.size} pleased"
-    felt.tag(pen, heading, at(size.x / 2.0, 1.05), 0.5, color: felt.cream, ground: felt.red)
+    draw_title(pen, "{title}: {parade.basket.score()} of {parade.crowd.size} pleased", size.x)
     felt.trace_box(pen, at(0.0, 0.0), size.x, size.y, 0.0)
     felt.stroke(pen, 0.56, felt.red)
     felt.trace_box(pen, at(0.15, 0.15), size.x - 0.3, size.y - 0.3, 0.05)
     felt.stitch(pen, width: 0.04)
+  })
+}
+
+fn draw_title(pen: Pen, words: Str, width: F64) {
+  felt.placed(pen, at(width / 2.0, 1.1), () => {
+    felt.patch(pen, at(-4.2, -0.52), 8.4, 1.04, felt.red)
+    pen.scale(0.01, 0.01)
+    pen.font = "italic bold 50px 'Iowan Old Style', 'Palatino Linotype', Palatino, Georgia, serif"
+    pen.text_align = :center
+    pen.text_baseline = :middle
+    pen.fill_style = felt.cream
+    pen.fill_text(words, 0, 3, max_width: 760)
   })
 }
 
@@ -37,6 +48,11 @@ fn draw_backdrop(pen: Pen, seating: Seating, floor: F64) {
     color = if row % 2 == 0 { "#f6ead0" } else { "#f9dfd6" }
     felt.box(pen, at(0.0, level), size.x, size.y, color, radius: 0.0)
     felt.box(pen, at(0.0, level - 0.08), size.x, step_height + 0.08, "#c99a62", radius: 0.0)
+    felt.trace_line(pen, [
+      at(0.0, level + step_height / 2.0),
+      at(size.x, level + step_height / 2.0),
+    ])
+    felt.stitch(pen)
   }
 
   felt.box(pen, at(0.0, floor), size.x, size.y, "#5c7ba1", radius: 0.0)
@@ -63,7 +79,7 @@ fn draw_sitter(pen: Pen, parade: Parade, seat: Seat) {
 
   felt.placed(pen, seat.feet, () => figure.draw(pen, doll))
   ground = if doll.held.is_empty() { "#d8c3a2" } else { felt.cream }
-  felt.tag(pen, spectator.name, seat.feet + at(0.0, 0.25), 0.175, ground: ground)
+  felt.tag(pen, spectator.name, seat.feet + at(0.0, 0.25), 0.19, ground: ground)
 }
 
 fn draw_leftovers(pen: Pen, basket: Basket, width: F64, floor: F64) {
@@ -72,13 +88,13 @@ fn draw_leftovers(pen: Pen, basket: Basket, width: F64, floor: F64) {
     cast.draw_seamstress(pen, left, none, holds_next: false)
   })
 
-  draw_row(pen, "In the basket", left, at(3.6, floor + 0.6), width)
-  draw_row(pen, "Dropped", basket.favors(:dropped), at(3.6, floor + 1.45), width)
+  draw_row(pen, "In the basket", left, at(3.7, floor + 0.6), width)
+  draw_row(pen, "Dropped", basket.favors(:dropped), at(3.7, floor + 1.45), width)
 }
 
 fn draw_row(pen: Pen, label: Str, favors: [Int], start: Flat, width: F64) {
   felt.tag(pen, "{label}: {favors.size}", start, 0.22)
-  first = start + at(1.45, 0.0)
+  first = start + at(1.6, 0.0)
   gap = min(0.58, (width - first.x - 0.4) / F64(max(favors.size, 1)))
   for i, number in favors {
     favor.draw(pen, number, first + at(F64(i) * gap, 0.0), radius: 0.21)

@@ -29,7 +29,7 @@ pub fn draw(pen: Pen, camera: Camera, props: [Prop], parade: Parade, now: F64, a
     // Cheers would hang in the air during a pause, and hide the people that the player is aiming
     // at.
     if aiming is some(shown) {
-      guide.draw_above(pen, shown, parade)
+      guide.draw_above(pen, shown, parade, camera.scale)
     } else {
       cheers.draw(pen, parade, now)
     }
@@ -41,7 +41,7 @@ pub fn draw(pen: Pen, camera: Camera, props: [Prop], parade: Parade, now: F64, a
 fn back_to_front(camera: Camera, props: [Prop], parade: Parade, now: F64) -> List<Standing> {
   var seen: List<(F64, Standing)> = [(parade.street.float_at(now).position.y, :float)]
   for i, prop in props {
-    if camera.sees(prop.position, 6.5) { seen.push((prop.position.y, :prop(i))) }
+    if camera.sees(prop.position, prop.extent()) { seen.push((prop.depth(), :prop(i))) }
   }
 
   for person, spectator in parade.crowd {

@@ -16,6 +16,20 @@ const petals: List<Text> = [felt.cream, felt.red, felt.gold, "#a48ee0"]
 pub type Kind = house(style: Int) | tree(style: Int) | flowers(style: Int) | pole(next: Vector)
 pub data Prop { position: Vector, kind: Kind }
 
+// How far toward the viewer it comes. Bunting has to be drawn after the houses at both of its ends.
+pub fn Prop.depth(self) -> F64 {
+  if @kind is :pole(next) { max(@position.y, next.y) } else { @position.y }
+}
+
+// How far from its position its drawing can extend.
+pub fn Prop.extent(self) -> F64 {
+  match @kind {
+    :flowers(_) => 1.0
+    :house(_) | :tree(_) => 4.4
+    :pole(_) => 8.0
+  }
+}
+
 // Nothing tall stands close on the viewer's side, where it would hide the crowd.
 pub fn lay_out(street: Street, seed: Int) -> List<Prop> {
   var rng = random.new(seed), props = List<Prop>()
