@@ -18,6 +18,14 @@ pub fn first_hand(crowd: [Spectator], basket: Basket, point: Vector) -> Int? {
 
   var best: Int? = none
   for person, spectator in crowd {
+    // `best` is the first hand among those who have been looked at so far.
+    invariant if best is some(leader) { can_take(crowd, basket, leader, point) }
+    invariant every other in 0..person {
+      if can_take(crowd, basket, other, point) {
+        best is some(leader) and crowd[other].slack(point) <= crowd[leader].slack(point)
+      }
+    }
+
     if not spectator.can_reach(point) or not basket.has_free_hand(person) { continue }
     if best is some(rival) and crowd[rival].slack(point) >= spectator.slack(point) { continue }
     best = person
@@ -49,7 +57,6 @@ pub fn settle(edit basket: Basket, crowd: [Spectator], points: [Vector]) {
   }
 
   for favor, point in points {
-    invariant basket.thrown == old basket.thrown and basket.fates.size == old basket.fates.size
     invariant every other, before in old basket.fates {
       if before == :in_air and other < favor {
         is_fair(crowd, basket, basket.fates[other], points[other])

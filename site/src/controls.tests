@@ -32,6 +32,9 @@ test "a throw straight at Old Fen drifts past, and one that allows for the speed
   wait(1500ms)
   expect counts(tab) == ["1 of 12", "13", "1", "1"]
   expect tab.count(css(".bead.pleased")) == 1 and tab.count(css(".bead-seated.pleased")) == 1
+
+  // Old Fen holds up the second favor, which is the yellow star.
+  expect color_of(tab, 12.5, Vector { x: 19.44, y: -4.5, z: 1.21 }) == "#ffc531"
 }
 
 test "the pin follows a drag, the ring shows the drift, and the favor lands in the ring" {

@@ -65,6 +65,10 @@ test "the picture, the figures and the list all show who got what" {
   expect color_beside(tab, 1, Flat { x: -0.58, y: -1.06 }) == "#14b3a3"
   expect color_beside(tab, 2, Flat { x: -0.58, y: -1.66 }) == "#cfe8ea"
 
+  // Robin's mouth is open in a smile, and Jules's isn't.
+  expect color_beside(tab, 0, Flat { y: -1.37 }) == "#7a2638"
+  expect color_beside(tab, 2, Flat { y: -1.37 }) != "#7a2638"
+
   tab.press("space")
   tab.click("Save the picture")
   wait_for_download(tab)
