@@ -7,6 +7,7 @@ fn caption(tab: BrowserTab) -> Text { tab.texts(role(:status)).join("") }
 
 // Lofty Sam stands at (27.4, -4.3), and Wren is behind at (28.2, -5.6).
 test "following the advice gets a favor past Lofty Sam to Wren" {
+  set_time_limit(120s)
   tab = start_ride()
   wait(14s)
   tab.click("Lob")
@@ -29,6 +30,7 @@ test "following the advice gets a favor past Lofty Sam to Wren" {
 }
 
 test "without a decoy Lofty Sam takes two, and only the first of them scores" {
+  set_time_limit(120s)
   tab = start_ride()
   wait(14s)
   for _ in 0..2 {

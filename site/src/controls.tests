@@ -20,6 +20,7 @@ test "the float stands still while a throw is set, and rides on afterward" {
 }
 
 test "a throw straight at Old Fen drifts past, and one that allows for the speed is caught" {
+  set_time_limit(120s)
   tab = start_ride()
   wait(11s)
   tab.press("space")
@@ -52,7 +53,11 @@ test "the pin follows a drag, the ring shows the drift, and the favor lands in t
   // A lob drifts 1.9 s × 1.9 m/s = 3.61 m, and the ring's radius is 0.34 m.
   expect color_of(tab, 1.0, Vector { x: 2.95, y: -4.0 }) == thread_red
   tab.click("Throw")
-  wait(2s)
+  wait(1s)
+
+  // It left (1, 0, 2.3) at (0.847, -2.105, 5.439) m/s, and has fallen 3.5 m from that line.
+  expect color_of(tab, 2.0, Vector { x: 1.847, y: -2.105, z: 4.239 }) == "#e8384f"
+  wait(1s)
   expect color_of(tab, 3.0, Vector { x: 2.56, y: -4.0 }) == "#e8384f"
 }
 

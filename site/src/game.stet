@@ -49,19 +49,12 @@ pub fn show_menu() {
 pub action leave() {
   skip if running
 
-  if @parade.basket.thrown > 0 {
-    detail = "This ride's score won't be kept."
-    if not await dialog.confirm(
-      "Leave the parade?",
-      detail: detail,
-      accept: "Leave",
-      decline: "Stay",
-    ) {
-      return
-    }
-  }
+  if @parade.basket.thrown == 0 or await confirm_leaving() { show_menu() }
+}
 
-  show_menu()
+fn confirm_leaving() -> Bool {
+  detail = "This ride's score won't be kept."
+  await dialog.confirm("Leave the parade?", detail: detail, accept: "Leave", decline: "Stay")
 }
 
 pub fn start(chosen: Route) {

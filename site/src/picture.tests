@@ -1,6 +1,6 @@
 import test_tabs { BrowserTab, becomes_true, css, wait }
 import ./camera { Flat }
-import ./player { counts, start_ride }
+import ./player { counts, hex, start_ride }
 import ./routes { Route }
 
 with test_tabs
@@ -31,13 +31,17 @@ fn play_to_the_picture() -> BrowserTab {
   tab
 }
 
+const seats = seating.arrange(Route.thimble_lane.parade().crowd)
+
+fn color_at(tab: BrowserTab, point: Flat) -> Text {
+  pixel = point * (tab.bounding_box(css("canvas")).width / seats.size.x)
+  hex(tab.color_at(css("canvas"), pixel.x, pixel.y))
+}
+
 // The color at a point that's measured from this person's feet.
 fn color_beside(tab: BrowserTab, person: Int, offset: Flat) -> Text {
-  seats = seating.arrange(Route.thimble_lane.parade().crowd)
   seat = seats.seats.first_where(seat => seat.person == person) else panic("no seat")
-  pixel = (seat.feet + offset) * (tab.bounding_box(css("canvas")).width / seats.size.x)
-  color = tab.color_at(css("canvas"), pixel.x, pixel.y)
-  "#{color.r.hex(2)}{color.g.hex(2)}{color.b.hex(2)}"
+  color_at(tab, seat.feet + offset)
 }
 
 // Chromium encodes a picture in real time, which the test's own clock doesn't wait for. Each look
@@ -64,6 +68,10 @@ test "the picture, the figures and the list all show who got what" {
   expect color_beside(tab, 0, Flat { x: 0.6, y: -1.64 }) == "#ffc531"
   expect color_beside(tab, 1, Flat { x: -0.58, y: -1.06 }) == "#14b3a3"
   expect color_beside(tab, 2, Flat { x: -0.58, y: -1.66 }) == "#cfe8ea"
+
+  // The basket's row is bare denim, and the row of dropped favors starts with the violet bird.
+  expect color_at(tab, Flat { x: 5.3, y: seats.size.y - 1.66 }) == "#5c7ba1"
+  expect color_at(tab, Flat { x: 5.3, y: seats.size.y - 0.81 }) == "#8f6be8"
 
   // Robin's mouth is open in a smile, and Jules's isn't.
   expect color_beside(tab, 0, Flat { y: -1.37 }) == "#7a2638"
@@ -93,4 +101,16 @@ test "a ride with no throws ends with a full basket, and leads on to the next st
   expect tab.texts(css("dd")) == ["0 of 5", "0", "0", "15", "0"]
   tab.click("On to Bobbin Bend")
   expect counts(tab) == ["0 of 18", "21", "0", "0"]
+}
+
+test "the picture waits for a favor that's thrown at the finish" {
+  set_time_limit(120s)
+  tab = start_ride()
+  wait(31500ms)
+  tab.click("Lob")
+  throw_many(tab, 1)
+  wait(1500ms)
+  expect tab.is_disabled("Pause and aim")
+  wait(2s)
+  expect tab.texts(css("dd"))[1..4] == ["0", "1", "14"]
 }

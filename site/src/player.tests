@@ -1,5 +1,5 @@
 // What the page tests have in common.
-import test_tabs { BrowserTab, css, open_blank_tab, wait }
+import test_tabs { BrowserTab, TestColor, css, open_blank_tab, wait }
 import ./camera { Camera, Flat }
 import ./routes { Route }
 import ./vector { Vector }
@@ -37,9 +37,10 @@ pub fn pixel_of(tab: BrowserTab, seconds: F64, point: Vector) -> Flat {
 
 pub fn color_of(tab: BrowserTab, seconds: F64, point: Vector) -> Text {
   pixel = pixel_of(tab, seconds, point)
-  color = tab.color_at(street, pixel.x, pixel.y)
-  "#{color.r.hex(2)}{color.g.hex(2)}{color.b.hex(2)}"
+  hex(tab.color_at(street, pixel.x, pixel.y))
 }
+
+pub fn hex(color: TestColor) -> Text { "#{color.r.hex(2)}{color.g.hex(2)}{color.b.hex(2)}" }
 
 pub fn point_at(tab: BrowserTab, seconds: F64, point: Vector) {
   pixel = pixel_of(tab, seconds, point)
