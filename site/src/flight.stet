@@ -9,7 +9,7 @@ pub const longest_throw = 10.0
 
 // `seconds` is how long the favor stays up if it's thrown from a level street.
 pub table Arc | label: Str | seconds: F64 | hint: Str {
-  dart        | "Dart"     | 0.6          | "Quick and low. Nobody has time to run for it."
+  dart        | "Dart"     | 0.6          | "Quick and low. People have little time to move."
   toss        | "Toss"     | 1.15         | "An easy curve. People nearby will step in."
   lob         | "Lob"      | 1.9          | "High and slow. It draws a crowd, so it makes a good decoy."
 }
