@@ -2,8 +2,9 @@
 import ./basket { Basket }
 import ./catching
 import ./flight { Flight, Throw }
-import ./spectator { Chase, Spectator }
+import ./spectator { Build, Chase, Spectator }
 import ./street { Street }
+import ./vector { Vector }
 
 // At this rate the fastest favor moves about 17 cm in a tick, which is far less than an arm.
 pub const ticks_a_second = 120
@@ -26,6 +27,39 @@ pub type Parade {
   claim every fate in @basket.fates {
     if fate is :caught(person) { 0 <= person < @crowd.size }
   }
+  claim every method { follows_from(old self, self) }
+
+// What nothing may change, once a parade has set off.
+spec fn follows_from(before: Parade, after: Parade) -> Bool {
+  identical(after.street, before.street)
+    and after.basket.fates.size == before.basket.fates.size
+    and after.flights.size >= before.flights.size
+    and (every favor, flight in before.flights { identical(after.flights[favor], flight) })
+    and (every favor, fate in before.basket.fates {
+      if fate is :caught(_) | :dropped { after.basket.fates[favor] == fate }
+    })
+    and after.crowd.size == before.crowd.size
+    and (every person, spectator in before.crowd { is_same_person(spectator, after.crowd[person]) })
+}
+
+spec fn is_same_person(before: Spectator, after: Spectator) -> Bool {
+  identical(after, Spectator { ..before, position: after.position, chase: after.chase })
+    and (if before.build == :seated { identical(after.position, before.position) })
+}
+
+// These speeds, in meters a second, are the README's. They aren't read from the table of builds, so
+// a slip there can't move the limit too.
+spec fn is_one_step(build: Build, from: Vector, to: Vector) -> Bool {
+  speed = match build {
+    :seated => return identical(to, from)
+    :child => 1.6
+    :stilts => 1.9
+    :grown => 2.0
+    :tall => 2.8
+  }
+
+  identical(to, from) or from.distance_to(to) <= speed / 120.0 + 2e-5
+}
 
 pub fn Parade.new(take street: Street, take crowd: List<Spectator>, favors: Size) -> Parade {
   Parade { street, crowd, basket: Basket(favors) }
@@ -68,6 +102,11 @@ pub fn Parade.nearest_hopeful(self) -> Int? {
 pub fn Parade.throw(edit self, throw: Throw) -> Bool {
   claim result == old @can_throw()
   claim @basket.fates.size == old @basket.fates.size
+  claim @ticks == old @ticks and identical(@crowd, old @crowd)
+  claim if result {
+    identical(@flights[old @basket.thrown], Flight(@street, @now(), throw))
+  }
+
   claim every favor, before in old @basket.fates {
     @basket.fates[favor] == (if result and favor == old @basket.thrown { :in_air } else { before })
   }
@@ -81,6 +120,12 @@ pub fn Parade.throw(edit self, throw: Throw) -> Bool {
 
 pub fn Parade.tick(edit self) {
   claim @basket.fates.size == old @basket.fates.size
+  claim @ticks == old @ticks + 1 and identical(@flights, old @flights)
+
+  // Nobody gets to a favor faster than they can run.
+  claim every person, before in old @crowd {
+    is_one_step(before.build, before.position, @crowd[person].position)
+  }
 
   // A favor that's in the air goes to the first free hand that can reach it, and no other favor
   // changes its fate.
@@ -109,8 +154,21 @@ fn move_crowd(
   now: F64,
 ) {
   claim crowd.size == old crowd.size
+  claim every person, before in old crowd {
+    is_same_person(before, crowd[person])
+      and is_one_step(before.build, before.position, crowd[person].position)
+  }
 
   for person in 0..crowd.size {
+    invariant every other, before in old crowd {
+      if other < person {
+        is_same_person(before, crowd[other])
+          and is_one_step(before.build, before.position, crowd[other].position)
+      } else {
+        identical(crowd[other], before)
+      }
+    }
+
     is_content = basket.held_count(person) >= crowd[person].build.wants
     crowd[person].chase = if is_content {
       none

@@ -70,6 +70,36 @@ test "someone who has all that they want stays put, but still catches what comes
   expect parade.crowd[0].position == parade.crowd[0].home
 }
 
+fn Parade.distance_from_home(self, person: Int) -> F64 {
+  @crowd[person].position.distance_to(@crowd[person].home)
+}
+
+test "each kind of person sets off after their own delay, and runs at their own pace" {
+  for (build, reaction, pace) in [
+    (Build.child, 0.35, 1.6),
+    (:grown, 0.3, 2.0),
+    (:tall, 0.2, 2.8),
+    (:stilts, 0.25, 1.9),
+  ] {
+    var parade = parade_past([standing(build, 0.0, 4.0)])
+    parade.aim(:lob, 0.8, 4.4)
+    parade.wait(reaction - 0.01)
+    expect parade.distance_from_home(0) == 0.0
+    parade.wait(0.025)
+    start = parade.distance_from_home(0)
+    expect start > 0.0
+    parade.wait(0.25)
+    expect (parade.distance_from_home(0) - start).is_near(pace / 4.0, 0.001)
+  }
+}
+
+test "a favor that falls just beyond a deck chair is dropped" {
+  var parade = parade_past([standing(:seated, 0.0, 4.0)])
+  parade.aim(:lob, 0.7, 4.2)
+  parade.wait(3.0)
+  expect parade.basket.fates[0] == :dropped
+}
+
 test "a throw from a moving float misses, unless it allows for the speed" {
   var parade = parade_past([standing(:seated, 0.0, 4.0)], speed: 2.0)
   parade.aim(:toss, 0.0, 4.5)
@@ -112,4 +142,30 @@ test "however the throws go, the parade ends and its news adds up to the score" 
   expect parade.is_over()
   expect parade.news.size == parade.basket.thrown
   expect parade.news.count(item => item.outcome is :pleased(_)) == parade.basket.score()
+}
+
+test "however the throws go, people pick spots near their places, keep clear and get back" (
+  moves: List<Move>,
+) {
+  crowd = Build.all.map(build => standing(build, F64(Int(build)) - 2.0, 4.0))
+  ranges = [0.9, 0.0, 1.3, 2.2, 1.9]
+  var parade = parade_past(crowd, favors: 6)
+  for move in moves[..min(moves.size, 6)] {
+    parade.aim(move.arc, F64(move.ahead) / 20.0, 4.5 + F64(move.away) / 40.0)
+    for _ in 0..move.ticks {
+      parade.tick()
+      for person, spectator in parade.crowd {
+        if spectator.chase is some(chase) {
+          expect chase.spot.distance_to(spectator.home) <= ranges[person] + 1e-9
+        }
+
+        expect parade.crowd.count(other => other.position.distance_to(spectator.position) < 0.49)
+          == 1
+      }
+    }
+  }
+
+  // Strolling round a neighbor who is right in the way takes several seconds.
+  parade.wait(30.0)
+  expect parade.crowd.all(spectator => spectator.position == spectator.home)
 }

@@ -3,7 +3,7 @@ import ./flight { Flight }
 import ./vector { Vector, up }
 
 // A person can reach anything within `arm` of the point between their shoulders. They take
-// `reaction` seconds to notice a favor, stray up to `range` from their place to get it, and stop
+// `reaction` seconds to notice a favor, go for a spot up to `range` from their place, and stop
 // chasing once they hold as many as they want.
 pub table Build | shoulder: F64 | arm: F64 | pace: F64 | range: F64 | reaction: F64 | wants: Int {
   child         | 0.70          | 0.55     | 1.6       | 0.9        | 0.35          | 1
@@ -84,16 +84,30 @@ pub fn Spectator.is_walking(self) -> Bool { @position.distance_to(@goal()) > 0.0
 
 // Where they'll be in `seconds`, going round anyone who is in the way.
 pub fn Spectator.next_position(self, seconds: F64, crowd: [Spectator]) -> Vector {
+  claim if @build == :seated { identical(result, @position) }
+  claim if seconds == 1.0 / 120.0 {
+    identical(result, @position) or @position.distance_to(result) <= @build.pace / 120.0 + 2e-5
+  }
+
   goal = @goal()
   pace = if @chase is none { @build.pace * stroll } else { @build.pace }
-  if goal == @position { return goal }
+  if pace == 0.0 or goal == @position { return @position }
 
-  var next = @position + (goal - @position).limited_to(pace * seconds)
+  var next = @position.toward(goal, pace * seconds)
   for other in crowd {
     if other.home != @home and other.position.distance_to(next) < personal_space {
       next = other.position + (next - other.position).with_length(personal_space)
     }
   }
 
-  next
+  // Being pushed aside takes nobody further than their own legs would.
+  next = @position.toward(next, pace * seconds)
+  if crowd.any(other => @would_bump(other, next)) { @position } else { next }
+}
+
+// The way round one neighbor can lead into another, and then a person has to wait for room. A
+// centimeter's brush is let off, so that they can slide past.
+fn Spectator.would_bump(self, other: Spectator, next: Vector) -> Bool {
+  room = min(personal_space - 0.01, other.position.distance_to(@position))
+  other.home != @home and other.position.distance_to(next) < room
 }

@@ -46,3 +46,27 @@ test "nobody walks through a neighbor" {
 
   expect is_at(chasing.next_position(0.25, [chasing, standing(:child, 0.8, 0.0)]), 0.3, 0.0, 0.0)
 }
+
+test "someone who is pushed aside goes no further than they could have walked" {
+  chasing = Spectator {
+    ..standing(:grown, 0.0, 0.0),
+    chase: Chase { favor: 0, spot: Vector { x: 1.0 } },
+  }
+
+  expect is_at(chasing.next_position(0.05, [chasing, standing(:child, 0.2, 0.0)]), -0.1, 0.0, 0.0)
+}
+
+test "someone waits at a gap that's too narrow for them" {
+  (left, right) = (standing(:child, 1.0, -0.3), standing(:child, 1.0, 0.3))
+  var chasing = Spectator {
+    ..standing(:tall, 0.0, 0.0),
+    chase: Chase { favor: 0, spot: Vector { x: 2.0 } },
+  }
+
+  for _ in 0..120 {
+    chasing.position = chasing.next_position(1.0 / 120.0, [chasing, left, right])
+    expect [left, right].all(other => other.position.distance_to(chasing.position) >= 0.49)
+  }
+
+  expect 0.55 < chasing.position.x < 0.65
+}

@@ -17,3 +17,37 @@ pub fn Vector.with_length(self, length: F64) -> Vector {
 pub fn Vector.limited_to(self, length: F64) -> Vector {
   if @length() <= length { self } else { @with_length(length) }
 }
+
+// Within ten kilometers of the start, which keeps rounding small.
+fn Vector.is_on_map(self) -> Bool { @x.abs() <= 1e4 and @y.abs() <= 1e4 and @z.abs() <= 1e4 }
+
+// Where a step toward `goal` ends. It stops at the goal, if that's nearer than `stride`.
+pub fn Vector.toward(self, goal: Vector, stride: F64) -> Vector {
+  require @is_on_map() and goal.is_on_map() and 0.001 <= stride <= 100.0
+  claim @distance_to(result) <= stride + 1e-5
+
+  gap = @distance_to(goal)
+  if gap <= stride { return goal }
+  step = (goal - self) * (stride / gap)
+  prove step.length() <= stride + 1e-9
+  prove step.x.abs() <= 101.0 and step.y.abs() <= 101.0 and step.z.abs() <= 101.0
+  proof moves_by(self, step, stride)
+  self + step
+}
+
+proof fn moves_by(from: Vector, step: Vector, stride: F64) {
+  require from.is_on_map() and 0.001 <= stride <= 100.0 and step.length() <= stride + 1e-9
+  require step.x.abs() <= 101.0 and step.y.abs() <= 101.0 and step.z.abs() <= 101.0
+  claim from.distance_to(from + step) <= stride + 1e-5
+
+  moved = (from + step) - from
+  prove (moved.x - step.x).abs() <= 1e-11
+  prove (moved.y - step.y).abs() <= 1e-11
+  prove (moved.z - step.z).abs() <= 1e-11
+  prove step.x * step.x + step.y * step.y + step.z * step.z <= stride * stride + 3e-9 * stride
+  prove moved.x * moved.x <= step.x * step.x + 3e-9
+  prove moved.y * moved.y <= step.y * step.y + 3e-9
+  prove moved.z * moved.z <= step.z * step.z + 3e-9
+  prove moved.x * moved.x + moved.y * moved.y + moved.z * moved.z
+    <= stride * stride + 1.5e-5 * stride
+}
