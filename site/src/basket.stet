@@ -43,6 +43,9 @@ pub fn Basket.is_empty(self) -> Bool { @thrown == @fates.size }
 
 // The numbers of the favors that have met this fate.
 pub fn Basket.favors(self, fate: Fate) -> List<Int> {
+  claim result == range_list(0, @fates.size).filter(favor => @fates[favor] == fate)
+  claim every favor: Int { result.has(favor) == (@fates.get(favor) == some(fate)) }
+
   var found = List<Int>()
   for favor, other in @fates {
     if other == fate { found.push(favor) }

@@ -1,5 +1,5 @@
 // One ride down a street: the float, the crowd and the favors, moved on in small, equal ticks.
-import ./basket { Basket }
+import ./basket { Basket, Fate }
 import ./catching
 import ./flight { Flight, Throw }
 import ./spectator { Build, Chase, Spectator }
@@ -59,6 +59,33 @@ spec fn is_one_step(build: Build, from: Vector, to: Vector) -> Bool {
   }
 
   identical(to, from) or from.distance_to(to) <= speed / 120.0 + 2e-5
+}
+
+// Top hats chase until they hold two, and the rest until they hold one. They stay with a favor, and
+// with the spot that they picked for it, until it comes down, which is why a decoy works. Otherwise
+// they go for a favor in the air if they judge that any is worth it.
+spec fn is_right_chase(
+  chase: Chase?,
+  person: Int,
+  before: Spectator,
+  basket: Basket,
+  flights: [Flight],
+  now: F64,
+) -> Bool {
+  enough = if before.build is :tall | :stilts { 2 } else { 1 }
+  if basket.held_count(person) >= enough { return chase is none }
+  if before.chase is some(kept) and basket.fates.get(kept.favor) == some(Fate.in_air) {
+    return identical(chase, before.chase)
+  }
+
+  match chase {
+    some(fresh) => 0 <= fresh.favor < flights.size
+      and basket.fates.get(fresh.favor) == some(Fate.in_air)
+      and identical(before.judge(flights[fresh.favor], now), some(fresh.spot))
+    none => every favor, flight in flights {
+      if basket.fates.get(favor) == some(Fate.in_air) { before.judge(flight, now) is none }
+    }
+  }
 }
 
 pub fn Parade.new(take street: Street, take crowd: List<Spectator>, favors: Size) -> Parade {
@@ -127,6 +154,10 @@ pub fn Parade.tick(edit self) {
     is_one_step(before.build, before.position, @crowd[person].position)
   }
 
+  claim every person, before in old @crowd {
+    is_right_chase(@crowd[person].chase, person, before, old @basket, @flights, @now())
+  }
+
   // A favor that's in the air goes to the first free hand that can reach it, and no other favor
   // changes its fate.
   claim every favor, before in old @basket.fates {
@@ -153,10 +184,12 @@ fn move_crowd(
   airborne: [Int],
   now: F64,
 ) {
+  proved require lists_airborne(airborne, basket)
   claim crowd.size == old crowd.size
   claim every person, before in old crowd {
     is_same_person(before, crowd[person])
       and is_one_step(before.build, before.position, crowd[person].position)
+      and is_right_chase(crowd[person].chase, person, before, basket, flights, now)
   }
 
   for person in 0..crowd.size {
@@ -164,24 +197,35 @@ fn move_crowd(
       if other < person {
         is_same_person(before, crowd[other])
           and is_one_step(before.build, before.position, crowd[other].position)
+          and is_right_chase(crowd[other].chase, other, before, basket, flights, now)
       } else {
         identical(crowd[other], before)
       }
     }
 
-    is_content = basket.held_count(person) >= crowd[person].build.wants
-    crowd[person].chase = if is_content {
-      none
-    } else {
-      choose(crowd[person], flights, airborne, now)
-    }
-
+    crowd[person].chase = choose(person, crowd[person], basket, flights, airborne, now)
     crowd[person].position = crowd[person].next_position(1.0 / F64(ticks_a_second), crowd)
   }
 }
 
-// People stay with one favor until it comes down, which is why a decoy works.
-fn choose(spectator: Spectator, flights: [Flight], airborne: [Int], now: F64) -> Chase? {
+spec fn lists_airborne(favors: [Int], basket: Basket) -> Bool {
+  every favor: Int {
+    favors.has(favor) == (basket.fates.get(favor) == some(Fate.in_air))
+  }
+}
+
+fn choose(
+  person: Int,
+  spectator: Spectator,
+  basket: Basket,
+  flights: [Flight],
+  airborne: [Int],
+  now: F64,
+) -> Chase? {
+  proved require lists_airborne(airborne, basket)
+  claim is_right_chase(result, person, spectator, basket, flights, now)
+
+  if basket.held_count(person) >= spectator.build.wants { return none }
   if spectator.chase is some(chase) and airborne.has(chase.favor) { return chase }
   for favor in airborne {
     if spectator.judge(flights[favor], now) is some(spot) { return Chase { favor, spot } }

@@ -41,6 +41,21 @@ test "a decoy draws the tall person aside, and the child gets the next throw" {
   expect parade.basket.score() == 2
 }
 
+test "someone who has gone for a decoy keeps to their spot when a second favor is up" {
+  var parade = tall_before_child()
+  parade.aim(:lob, 2.0, 4.5)
+  parade.wait(0.3)
+  decoy = parade.crowd[0].chase else panic("the decoy was ignored")
+  parade.aim(:lob, -1.0, 4.5)
+  while parade.basket.fates[0] == :in_air {
+    expect parade.crowd[0].chase == decoy
+    parade.tick()
+  }
+
+  parade.tick()
+  expect decoy.favor == 0 and parade.crowd[0].chase?.favor == 1
+}
+
 test "once the tall person holds two, the third goes past to the child" {
   var parade = tall_before_child()
   for _ in 0..3 {

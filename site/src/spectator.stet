@@ -55,9 +55,10 @@ pub fn Spectator.can_reach(self, point: Vector) -> Bool { @slack(point) >= 0.0 }
 pub fn Spectator.judge(self, flight: Flight, now: F64) -> Vector? {
   if now - flight.thrown_at < @build.reaction { return none }
 
-  lands_at = flight.lands_at()
-  var hope: Vector? = none, time = now
-  while time < lands_at {
+  steps = ((flight.lands_at() - now) / foresight_step).ceil().to_int_clamped()
+  var hope: Vector? = none
+  for step in 0..steps {
+    time = now + F64(step) * foresight_step
     point = flight.position_at(time)
     spot = @home + (point.on_ground() - @home).limited_to(@build.range)
     if @would_reach(point, spot) {
@@ -65,8 +66,6 @@ pub fn Spectator.judge(self, flight: Flight, now: F64) -> Vector? {
       if @would_reach(point, furthest) { return spot }
       hope = spot
     }
-
-    time += foresight_step
   }
 
   hope
