@@ -25,6 +25,8 @@ pub fn Basket.new(size: Size) -> Basket {
 }
 
 pub fn Basket.held_count(self, person: Int) -> Size {
+  claim result <= 2 and result == @favors(:caught(person)).size
+
   @fates.count(fate => fate == :caught(person))
 }
 
@@ -44,6 +46,7 @@ pub fn Basket.is_empty(self) -> Bool { @thrown == @fates.size }
 // The numbers of the favors that have met this fate.
 pub fn Basket.favors(self, fate: Fate) -> List<Int> {
   claim result == range_list(0, @fates.size).filter(favor => @fates[favor] == fate)
+  claim result.size == @fates.count(other => other == fate)
   claim every favor: Int { result.has(favor) == (@fates.get(favor) == some(fate)) }
 
   var found = List<Int>()
@@ -59,6 +62,9 @@ pub data Tally { in_basket: Size, in_air: Size, caught: Size, dropped: Size }
 pub fn Basket.tally(self) -> Tally {
   // No favor goes missing, and none is counted twice.
   claim result.in_basket + result.in_air + result.caught + result.dropped == @fates.size
+  claim result.in_basket == @favors(:in_basket).size
+  claim result.in_air == @favors(:in_air).size
+  claim result.dropped == @favors(:dropped).size
 
   Tally {
     in_basket: @fates.count(fate => fate == :in_basket),

@@ -9,6 +9,8 @@ pub table Medal | label: Str       | verdict: Str {
 
 pub fn medal_for(score: Size, crowd_size: Size) -> Medal {
   claim (result == :gold) == (score >= crowd_size)
+  claim (result is :silver | :gold) == (100 * score >= 75 * crowd_size)
+  claim (result != :no_medal) == (100 * score >= 50 * crowd_size)
 
   if score >= crowd_size { return :gold }
   if 4 * score >= 3 * crowd_size { return :silver }

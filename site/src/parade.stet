@@ -89,6 +89,9 @@ spec fn is_right_chase(
 }
 
 pub fn Parade.new(take street: Street, take crowd: List<Spectator>, favors: Size) -> Parade {
+  claim identical(result.street, street) and identical(result.crowd, crowd) and result.ticks == 0
+  claim result.basket.fates.size == favors and result.basket.thrown == 0
+
   Parade { street, crowd, basket: Basket(favors) }
 }
 
@@ -100,13 +103,17 @@ pub fn Parade.progress(self) -> F64 { min(@now() * @street.speed / @street.lengt
 
 fn Parade.is_at_end(self) -> Bool { @progress() >= 1.0 }
 
-pub fn Parade.can_throw(self) -> Bool { not @basket.is_empty() and not @is_at_end() }
+pub fn Parade.can_throw(self) -> Bool {
+  claim result == (@basket.fates.has(:in_basket) and not (@progress() >= 1.0))
+
+  not @basket.is_empty() and not @is_at_end()
+}
 
 // A parade waits for its last favor to come down.
 pub fn Parade.is_over(self) -> Bool {
-  claim if result {
-    every fate in @basket.fates { fate is :caught(_) | :dropped | :in_basket }
-  }
+  claim result
+    == (@progress() >= 1.0
+      and every fate in @basket.fates { fate is :caught(_) | :dropped | :in_basket })
 
   @is_at_end() and not @basket.fates.has(:in_air)
 }
@@ -114,6 +121,8 @@ pub fn Parade.is_over(self) -> Bool {
 fn Parade.everyone(self) -> List<Int> { List.filled_by(@crowd.size, person => person) }
 
 pub fn Parade.children(self) -> List<Int> {
+  claim result == range_list(0, @crowd.size).filter(person => @crowd[person].build == :child)
+
   @everyone().filter(person => @crowd[person].build == :child)
 }
 

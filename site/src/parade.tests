@@ -157,6 +157,12 @@ test "however the throws go, the parade ends and its news adds up to the score" 
   expect parade.is_over()
   expect parade.news.size == parade.basket.thrown
   expect parade.news.count(item => item.outcome is :pleased(_)) == parade.basket.score()
+  for item in parade.news {
+    expect parade.basket.fates[item.favor] == match item.outcome {
+      :pleased(person) | :repeat(person) => :caught(person)
+      :dropped => :dropped
+    }
+  }
 }
 
 test "however the throws go, people pick spots near their places, keep clear and get back" (

@@ -70,3 +70,21 @@ test "someone waits at a gap that's too narrow for them" {
 
   expect 0.55 < chasing.position.x < 0.65
 }
+
+test "a person reaches an arm's length each way from their shoulders, wherever they've got to" {
+  for (build, shoulder, arm) in [
+    (Build.child, 0.7, 0.55),
+    (:seated, 0.85, 0.65),
+    (:grown, 1.25, 0.72),
+    (:tall, 1.7, 0.95),
+    (:stilts, 2.55, 0.95),
+  ] {
+    spectator = Spectator { ..standing(build, 0.0, 0.0), position: Vector { x: 3.0, y: -4.0 } }
+    shoulders = Vector { x: 3.0, y: -4.0, z: shoulder }
+    for way in [up(1.0), up(-1.0), Vector { x: 1.0 }, Vector { x: -0.48, y: 0.64, z: 0.6 }] {
+      expect spectator.can_reach(shoulders + way * (arm - 0.001))
+      expect not spectator.can_reach(shoulders + way * (arm + 0.001))
+      expect spectator.slack(shoulders + way * 0.25).is_near(arm - 0.25, 0.001)
+    }
+  }
+}
