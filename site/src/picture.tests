@@ -1,6 +1,6 @@
-import test_tabs { BrowserTab, becomes_true, css, wait }
+import test_tabs { BrowserTab, becomes_true, css, role, wait }
 import ./camera { Flat }
-import ./player { counts, hex, start_ride }
+import ./player { counts, hex, pin, start_ride, toss_to }
 import ./routes { Route }
 
 with test_tabs
@@ -17,9 +17,16 @@ fn throw_well(tab: BrowserTab, outward: Str) {
   tab.press("space")
 }
 
+// The picture zooms as it develops, in real time, which would shift the pixels that a test reads.
+fn start_steady_ride() -> BrowserTab {
+  tab = start_ride()
+  tab.set_reduced_motion(true)
+  tab
+}
+
 // Robin catches two, Pip catches one, and the other twelve are dropped at Old Fen's side.
 fn play_to_the_picture() -> BrowserTab {
-  tab = start_ride()
+  tab = start_steady_ride()
   wait(5s)
   for _ in 0..2 { throw_well(tab, "up") }
   wait(2s)
@@ -29,6 +36,22 @@ fn play_to_the_picture() -> BrowserTab {
   expect tab.is_disabled("Pause and aim")
   expect becomes_true(6s, () => tab.is_visible("Who got what"))
   tab
+}
+
+// Drops the rest of the basket on the road, which hurries the float to the finish.
+fn drop_the_rest(tab: BrowserTab, seconds: F64, count: Int) {
+  for _ in 0..count {
+    pin(tab, seconds, 1.9 * seconds - 4.0, 0.0)
+    tab.press("space")
+  }
+
+  expect becomes_true(8s, () => tab.is_visible("Who got what"))
+}
+
+fn rosettes(tab: BrowserTab) -> List<Text> {
+  ["No rosette", "Bronze rosette", "Silver rosette", "Gold rosette"]
+    .filter(label => tab.count(role(:img, label)) > 0)
+    .map(label => Text(label))
 }
 
 const seats = seating.arrange(Route.thimble_lane.parade().crowd)
@@ -60,6 +83,7 @@ test "the picture, the figures and the list all show who got what" {
   tab = play_to_the_picture()
   expect tab.texts(css("h1")) == ["2 of 12 pleased"]
   expect tab.texts(css("dd")) == ["1 of 5", "3", "12", "0", "2"]
+  expect rosettes(tab) == ["No rosette"]
   expect tab.texts(css("li"))[..3]
     == ["Robin red heart and yellow star", "Pip teal fish", "Jules nothing"]
   expect tab.count(css("li")) == 12 and tab.count(css(".left-out")) == 10
@@ -83,6 +107,7 @@ test "the picture, the figures and the list all show who got what" {
   expect tab.downloads().size == 1
   expect tab.downloads()[0].name == "Thimble Lane.png"
     and tab.downloads()[0].body[1..4] == "PNG".bytes
+  expect tab.downloads()[0].body.be32(16) == 1800
 
   tab.click("Ride again")
   expect counts(tab) == ["0 of 12", "15", "0", "0"]
@@ -113,4 +138,54 @@ test "the picture waits for a favor that's thrown at the finish" {
   expect tab.is_disabled("Pause and aim")
   wait(2s)
   expect tab.texts(css("dd"))[1..4] == ["0", "1", "14"]
+}
+
+test "six people with nine favors between them earn bronze, and not silver" {
+  set_time_limit(120s)
+  tab = start_ride()
+  wait(5s)
+  for name in ["Robin", "Robin"] { toss_to(tab, 5.0, name) }
+  wait(3s)
+  toss_to(tab, 8.0, "Jules")
+  wait(1500ms)
+  toss_to(tab, 9.5, "Pip")
+  wait(1500ms)
+  for name in ["Old Fen", "Old Fen"] { toss_to(tab, 11.0, name) }
+  wait(4s)
+  for name in ["Lofty Sam", "Lofty Sam"] { toss_to(tab, 15.0, name) }
+  wait(3s)
+  toss_to(tab, 18.0, "Noor")
+  drop_the_rest(tab, 18.0, 6)
+
+  expect tab.texts(css("h1")) == ["6 of 12 pleased"]
+  expect tab.texts(css("dd")) == ["1 of 5", "9", "6", "0", "6"]
+  expect rosettes(tab) == ["Bronze rosette"] and tab.count(css(".rosette-bronze")) == 1
+  expect tab.is_visible("Half the street or more went home happy.")
+
+  tab.click("All streets")
+  expect rosettes(tab) == ["Bronze rosette"] and tab.texts(css("small"))[0] == "Best: 6 of 12"
+}
+
+// The colors along a line through the title's letters, after a ride on which these people catch.
+fn title_after(catchers: [Str]) -> List<Text> {
+  tab = start_steady_ride()
+  wait(6500ms)
+  for name in catchers { toss_to(tab, 6.5, name) }
+  drop_the_rest(tab, 6.5, 15 - catchers.size)
+  expect tab.texts(css("h1")) == ["{Set.of(catchers).size} of 12 pleased"]
+  expect tab.texts(css("dd"))[1] == "{catchers.size}"
+  colors = List.filled_by(80, i => {
+    color_at(tab, Flat { x: seats.size.x / 2.0 - 1.0 + F64(i) * 0.025, y: 1.1 })
+  })
+
+  tab.close()
+  colors
+}
+
+test "the picture's title changes with a new person pleased, and not with a repeat catch" {
+  set_time_limit(120s)
+  with_repeat = title_after(["Robin", "Robin", "Pip"])
+  expect with_repeat.has("#fff8ea") and with_repeat.has("#d6455d")
+  expect title_after(["Robin", "Pip"]) == with_repeat
+  expect title_after(["Robin", "Jules", "Pip"]) != with_repeat
 }

@@ -1,6 +1,7 @@
 // What the page tests have in common.
 import test_tabs { BrowserTab, TestColor, css, open_blank_tab, wait }
 import ./camera { Camera, Flat }
+import ./flight { Throw }
 import ./routes { Route }
 import ./vector { Vector }
 
@@ -52,4 +53,15 @@ pub fn pin(tab: BrowserTab, seconds: F64, x: F64, y: F64) {
   point_at(tab, seconds, Vector { x, y })
   tab.pointer_down()
   tab.pointer_up()
+}
+
+// Tosses a favor to land just past this person on Thimble Lane, allowing for the float's motion.
+pub fn toss_to(tab: BrowserTab, seconds: F64, name: Str) {
+  lane = Route.thimble_lane.parade()
+  person = lane.crowd.first_where(spectator => spectator.name == name) else panic("no {name}")
+  hand = lane.street.hand_at(seconds).on_ground()
+  target = person.home + (person.home - hand).with_length(0.4)
+  point = hand + Throw.landing_on(target, lane.street, seconds, :toss).aim
+  pin(tab, seconds, point.x, point.y)
+  tab.press("space")
 }

@@ -12,6 +12,12 @@ import ./head
 
 // Draws it to fill a canvas that's this many pixels wide.
 pub fn draw(pen: Pen, title: Str, parade: Parade, seating: Seating, pixels: F64) {
+  // A test can't read words from a canvas, so the title's are proved.
+  claim draw_title.calls.size == 1
+  claim before draw_title(_, words, _) {
+    words == "{title}: {parade.basket.score()} of {parade.crowd.size} pleased"
+  }
+
   pen.line_cap = :round
   pen.line_join = :round
   size = seating.size
