@@ -11,6 +11,11 @@ pub table Route | title: Str     | favors: Size | thread: F64 | blurb: Str {
   grand_parade  | "Grand Parade" | 30           | 0.4         | "Fast, crowded and on stilts, with one favor to spare."
 }
 
+// Later streets show less.
+claim every earlier: Route {
+  every later: Route { if Int(earlier) < Int(later) { later.thread < earlier.thread } }
+}
+
 pub fn Route.next(self) -> Route? { Route.all.get(Int(self) + 1) }
 
 pub fn Route.crowd_size(self) -> Size { @places().size }
