@@ -1,5 +1,7 @@
-import test_tabs { css, wait }
-import ./player { color_of, counts, open_menu, pin, point_at, progress, start_ride, street }
+import test_tabs { BrowserTab, css, wait }
+import ./player {
+  color_of, counts, open_menu, pin, pixel_of, point_at, progress, start_ride, street,
+}
 
 with test_tabs
 
@@ -17,6 +19,19 @@ test "the float stands still while a throw is set, and rides on afterward" {
   wait(3s)
   expect progress(tab) == "29"
   expect counts(tab) == ["0 of 12", "15", "0", "0"]
+}
+
+test "a favor hangs in the air while the next throw is set" {
+  tab = start_ride()
+  pin(tab, 0.0, 0.0, 3.0)
+  tab.click("Throw")
+  wait(1s)
+  tab.click("Pause and aim")
+  wait(2s)
+  expect counts(tab) == ["0 of 12", "14", "0", "0"]
+  tab.click("Ride on")
+  wait(250ms)
+  expect counts(tab) == ["0 of 12", "14", "0", "1"]
 }
 
 test "a throw straight at Old Fen drifts past, and one that allows for the speed is caught" {
@@ -69,6 +84,47 @@ test "a touch that's interrupted throws nothing, and leaves the game paused" {
   expect tab.is_visible("Throw") and counts(tab)[1] == "15"
   tab.press("escape")
   expect tab.is_visible("Pause and aim")
+}
+
+// In a ride that was paused at its very start.
+fn is_pin_at(tab: BrowserTab, x: F64, y: F64) -> Bool {
+  wait(250ms)
+  color_of(tab, 0.0, Vector { x, y, z: 0.75 }) == pin_blue
+}
+
+// A finger never comes back under the same id, so this interrupts a pointer that does.
+test "a drag that's interrupted lets go of the pin" {
+  tab = start_ride()
+  point_at(tab, 0.0, Vector { x: 3.0, y: 4.0 })
+  tab.pointer_down()
+  point_at(tab, 0.0, Vector { x: -1.0, y: -4.0 })
+  tab.fire_event(street, "pointercancel")
+  point_at(tab, 0.0, Vector { x: 5.0, y: 5.0 })
+  expect is_pin_at(tab, -1.0, -4.0) and counts(tab)[1] == "15"
+}
+
+test "of two fingers, the later has the pin, even once the earlier is lifted" {
+  tab = start_ride(has_touch: true)
+  [first, second, third] = [(3.0, 4.0), (-1.0, -4.0), (5.0, 5.0)].map(
+    ((x, y)) => pixel_of(tab, 0.0, Vector { x, y })
+  ) else panic("three points")
+  tab.finger_down(street, first.x, first.y, finger: 1)
+  tab.finger_down(street, second.x, second.y, finger: 2)
+  tab.finger_move(street, third.x, third.y, finger: 1)
+  expect is_pin_at(tab, -1.0, -4.0)
+  tab.finger_up(finger: 1)
+  tab.finger_move(street, first.x, first.y, finger: 2)
+  expect is_pin_at(tab, 3.0, 4.0)
+}
+
+test "a right click doesn't pause, and the pin goes no further than she can throw" {
+  tab = start_ride()
+  tab.right_click(street)
+  expect tab.is_visible("Pause and aim")
+
+  // She's at x = -0.9, and this is 12.5 m from her.
+  pin(tab, 0.0, 11.1, 3.5)
+  expect is_pin_at(tab, 8.7, 2.8)
 }
 
 test "holding Space or clicking twice doesn't throw by accident" {

@@ -63,3 +63,13 @@ test "leaving after a throw asks first, and the float waits for the answer" {
   tab.click(role(:button, "Leave"))
   expect tab.texts(css("small"))[0] == "12 people, 15 favors"
 }
+
+test "keys don't reach the game from behind the question about leaving" {
+  tab = start_ride()
+  for _ in 0..3 { tab.press("space") }
+  tab.click("All streets")
+  tab.press("3")
+  tab.press_in("Stay", "space")
+  expect tab.is_visible("Throw") and counts(tab)[1] == "14"
+  expect tab.texts(css("[aria-pressed=true]")) == ["Toss"]
+}

@@ -13,7 +13,9 @@ pub table Route | title: Str     | favors: Size | thread: F64 | blurb: Str {
 
 // Later streets show less.
 claim every earlier: Route {
-  every later: Route { if Int(earlier) < Int(later) { later.thread < earlier.thread } }
+  every later: Route {
+    if Int(earlier) < Int(later) { later.thread < earlier.thread }
+  }
 }
 
 pub fn Route.next(self) -> Route? { Route.all.get(Int(self) + 1) }
