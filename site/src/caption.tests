@@ -42,6 +42,7 @@ test "without a decoy Lofty Sam takes two, and only the first of them scores" {
   expect caption(tab)
     == "Lofty Sam took the yellow star too. No point, but both hands are now full."
   expect counts(tab) == ["1 of 12", "13", "2", "0"]
+  expect tab.count(css(".bead.pleased")) == 1 and tab.count(css(".bead-tall.pleased")) == 1
 }
 
 test "a miss is reported for a few seconds" {

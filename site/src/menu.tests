@@ -48,6 +48,18 @@ test "a worse ride leaves the best score alone" {
   expect tab.texts(css("small"))[0] == "Best: 7 of 12"
 }
 
+test "a better ride replaces the best score of its own street, and no other" {
+  set_time_limit(120s)
+  tab = open_menu()
+  tab.store(:local, slot, `{"best_scores":{"thimble_lane":7,"bobbin_bend":0}}`)
+  tab.click("Ride Bobbin Bend")
+  for _ in 0..42 { tab.press("space") }
+  wait(8s)
+  expect tab.texts(css("h1")) == ["1 of 18 pleased"]
+  tab.reload()
+  expect tab.texts(css("small"))[..2] == ["Best: 7 of 12", "Best: 1 of 18"]
+}
+
 test "leaving after a throw asks first, and the float waits for the answer" {
   tab = start_ride()
   tab.press("space")

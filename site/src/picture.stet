@@ -38,6 +38,8 @@ fn holding(basket: Basket, person: Int) -> Text {
 }
 
 view Portrait() {
+  claim before portrait.draw(title: title) { title == game.route.title }
+
   live seats = seating.arrange(game.parade.crowd)
 
   <canvas

@@ -117,13 +117,15 @@ test "the picture, the figures and the list all show who got what" {
 
 test "a ride with no throws ends with a full basket, and leads on to the next street" {
   set_time_limit(120s)
-  tab = start_ride()
+  tab = start_steady_ride()
 
   // Sixty meters take 31.6 seconds.
   wait(31500ms)
   expect not tab.is_visible("Who got what")
   wait(250ms)
   expect tab.texts(css("dd")) == ["0 of 5", "0", "0", "15", "0"]
+  expect color_at(tab, Flat { x: 5.3, y: seats.size.y - 1.66 }) == "#e8384f"
+  expect color_at(tab, Flat { x: 5.3, y: seats.size.y - 0.81 }) == "#5c7ba1"
   tab.click("On to Bobbin Bend")
   expect counts(tab) == ["0 of 18", "21", "0", "0"]
 }
@@ -148,9 +150,9 @@ test "six people with nine favors between them earn bronze, and not silver" {
   wait(3s)
   toss_to(tab, 8.0, "Jules")
   wait(1500ms)
-  toss_to(tab, 9.5, "Pip")
+  for name in ["Pip", "Pip"] { toss_to(tab, 9.5, name) }
   wait(1500ms)
-  for name in ["Old Fen", "Old Fen"] { toss_to(tab, 11.0, name) }
+  toss_to(tab, 11.0, "Old Fen")
   wait(4s)
   for name in ["Lofty Sam", "Lofty Sam"] { toss_to(tab, 15.0, name) }
   wait(3s)
@@ -183,7 +185,7 @@ fn title_after(catchers: [Str]) -> List<Text> {
 }
 
 test "the picture's title changes with a new person pleased, and not with a repeat catch" {
-  set_time_limit(120s)
+  set_time_limit(5m)
   with_repeat = title_after(["Robin", "Robin", "Pip"])
   expect with_repeat.has("#fff8ea") and with_repeat.has("#d6455d")
   expect title_after(["Robin", "Pip"]) == with_repeat

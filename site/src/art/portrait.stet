@@ -69,6 +69,8 @@ fn draw_backdrop(pen: Pen, seating: Seating, floor: F64) {
 
 // People hold up what they caught, and the others let their arms hang.
 fn draw_sitter(pen: Pen, parade: Parade, seat: Seat) {
+  claim before felt.tag(words: words) { words == parade.crowd[seat.person].name }
+
   spectator = parade.crowd[seat.person]
   build = spectator.build
   held = parade.basket.favors(:caught(seat.person))
@@ -89,6 +91,11 @@ fn draw_sitter(pen: Pen, parade: Parade, seat: Seat) {
 }
 
 fn draw_leftovers(pen: Pen, basket: Basket, width: F64, floor: F64) {
+  claim before felt.tag(words: words) {
+    words == "In the basket: {basket.tally().in_basket}"
+      or words == "Dropped: {basket.tally().dropped}"
+  }
+
   left = basket.favors(:in_basket)
   felt.placed(pen, at(1.6, floor + 1.9), scale: 0.9, () => {
     cast.draw_seamstress(pen, left, none, holds_next: false)
