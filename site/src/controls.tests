@@ -149,6 +149,29 @@ test "Space throws, even when another button was the last to be clicked" {
   expect tab.texts(css("[aria-pressed=true]")) == ["Lob"]
 }
 
+test "the keys move the pin and choose the arc, and the ring follows both" {
+  tab = start_ride()
+  pin(tab, 0.0, -1.0, 4.0)
+  for key in ["right", "right", "right", "down", "down"] { tab.press(key) }
+  expect is_pin_at(tab, -0.4, 4.4)
+
+  // The ring's far edge is 0.34 m past a drift of 1.9 m/s for 0.6 s, 1.15 s or 1.9 s.
+  for (key, edge) in [("1", 1.08), ("2", 2.125), ("3", 3.55)] {
+    tab.press(key)
+    wait(250ms)
+    expect color_of(tab, 0.0, Vector { x: edge, y: 4.4 }) == thread_red
+  }
+}
+
+test "the float doesn't hurry to the finish until the last favor has been seen to land" {
+  set_time_limit(120s)
+  tab = start_ride()
+  tab.click("Lob")
+  for _ in 0..30 { tab.press("space") }
+  wait(2500ms)
+  expect counts(tab)[1] == "0" and progress(tab) == "8"
+}
+
 test "the ring that gives the landing away is gone from the later streets" {
   tab = open_menu()
   tab.click("Ride Grand Parade")

@@ -29,15 +29,24 @@ pub fn counts(tab: BrowserTab) -> List<Text> { tab.texts(css(".counts dd")) }
 
 pub fn progress(tab: BrowserTab) -> Text? { tab.attribute(css(".ribbon"), "aria-valuenow") }
 
-// Where a point of Thimble Lane is on the canvas, this long into the ride.
-pub fn pixel_of(tab: BrowserTab, seconds: F64, point: Vector) -> Flat {
+// Where a point of the street is on the canvas, this long into the ride.
+pub fn pixel_of(
+  tab: BrowserTab,
+  seconds: F64,
+  point: Vector,
+  route: Route = :thimble_lane,
+) -> Flat {
   box = tab.bounding_box(street)
-  Camera.following(Route.thimble_lane.parade().street, seconds, box.width, box.height)
-    .pixel_of(point)
+  Camera.following(route.parade().street, seconds, box.width, box.height).pixel_of(point)
 }
 
-pub fn color_of(tab: BrowserTab, seconds: F64, point: Vector) -> Text {
-  pixel = pixel_of(tab, seconds, point)
+pub fn color_of(
+  tab: BrowserTab,
+  seconds: F64,
+  point: Vector,
+  route: Route = :thimble_lane,
+) -> Text {
+  pixel = pixel_of(tab, seconds, point, route: route)
   hex(tab.color_at(street, pixel.x, pixel.y))
 }
 

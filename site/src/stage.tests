@@ -1,12 +1,13 @@
 import test_tabs { BrowserTab, wait }
 import ./flight { Flight, Throw }
-import ./player { color_of, open_menu, pin, start_ride, street }
+import ./player { color_of, open_menu, pin, start_ride, toss_to }
 import ./routes { Route }
 import ./vector { Vector }
 
 with test_tabs
 
 const trousers = "#4a4363"
+const robin_skin = "#f9d5b8"
 
 fn is_standing_at(tab: BrowserTab, seconds: F64, feet: Vector) -> Bool {
   [-0.1, 0.1].all(side => color_of(tab, seconds, feet + Vector { x: side, z: 0.35 }) == trousers)
@@ -28,6 +29,9 @@ test "Robin is seen to step out for a favor, to reach from there, and to go back
   spot = Vector { x: 10.27, y: -3.8 }
   expect is_standing_at(tab, 6.25, spot) and not is_standing_at(tab, 6.25, home)
 
+  // Robin's hands are up for the favor, which is 4.3 m up and toward the float.
+  expect color_of(tab, 6.25, spot + Vector { x: 0.28, z: 1.91 }) == robin_skin
+
   // A pause rings the ends of Robin's arms, 0.72 m from shoulders that are 1.25 m up.
   (ringed, bare) = (spot + Vector { x: 0.72, z: 1.25 }, home + Vector { x: -0.72, z: 1.25 })
   before = [ringed, bare].map(point => color_of(tab, 6.25, point))
@@ -39,6 +43,38 @@ test "Robin is seen to step out for a favor, to reach from there, and to go back
   tab.click("Ride on")
   wait(2750ms)
   expect is_standing_at(tab, 9.0, home) and not is_standing_at(tab, 9.0, spot)
+}
+
+// Old Fen sits at (20, -4.5), with shoulders 0.85 m up and arms of 0.65 m.
+test "someone who holds two shows both, and loses the ring that marks a free hand" {
+  set_time_limit(120s)
+  tab = start_ride()
+  wait(10s)
+  ring = Vector { x: 20.46, y: -4.5, z: 0.39 }
+  for (seconds, has_free_hand) in [(11.5, true), (13.0, false)] {
+    toss_to(tab, seconds - 1.5, "Old Fen")
+    wait(1500ms)
+    bare = color_of(tab, seconds, ring)
+    pin(tab, seconds, 24.0, 4.0)
+    wait(250ms)
+    expect (color_of(tab, seconds, ring) != bare) == has_free_hand
+  }
+
+  expect color_of(tab, 13.0, Vector { x: 19.44, y: -4.5, z: 1.21 }) == "#e8384f"
+  expect color_of(tab, 13.0, Vector { x: 20.6, y: -4.5, z: 1.21 }) == "#ffc531"
+}
+
+test "the float is seen to rise over Cobble Hill's first bump" {
+  tab = open_menu()
+  tab.click("Ride Cobble Hill")
+  wait(3500ms)
+
+  // At 9.1 m it's 0.315 m up, which lifts the front wheel's hub from 0.26 m.
+  wheel = [0.745, 0.09].map(z => {
+    color_of(tab, 3.5, Vector { x: 10.25, y: 1.06, z }, route: :cobble_hill)
+  })
+
+  expect wheel[0] == "#f2b33d" and wheel[1] != "#f2b33d"
 }
 
 // Where the guide to a lob from the start of a street would be, if all of it were shown.

@@ -20,6 +20,8 @@ pub fn draw(pen: Pen, parade: Parade, now: F64) {
 
 // `age` runs from 0 to 1.
 fn draw_one(pen: Pen, parade: Parade, news: News, age: F64) {
+  claim before felt.tag(words: words) { words.starts_with("+1") == (news.outcome is :pleased(_)) }
+
   rise = at(0.0, -0.5 - age * 0.5)
   match news.outcome {
     :pleased(person) => {
