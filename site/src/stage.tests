@@ -7,6 +7,7 @@ import ./vector { Vector }
 with test_tabs
 
 const trousers = "#4a4363"
+const ink = "#3b2b3a"
 const robin_skin = "#f9d5b8"
 
 fn is_standing_at(tab: BrowserTab, seconds: F64, feet: Vector) -> Bool {
@@ -23,10 +24,16 @@ test "Robin is seen to step out for a favor, to reach from there, and to go back
   tab.click("Lob")
   pin(tab, 5.0, 10.7 - 3.61, -4.4)
   tab.click("Throw")
-  wait(1250ms)
+  wait(500ms)
 
-  // Robin has come the full 1.3 m, to meet it a little short of its landing at (10.7, -4.4).
+  // Robin means to come the full 1.3 m, to meet it a little short of its landing at (10.7, -4.4).
+  // A pause on the way marks that spot.
   spot = Vector { x: 10.27, y: -3.8 }
+  pin(tab, 5.5, 12.0, 4.0)
+  wait(250ms)
+  expect color_of(tab, 5.5, spot) == ink
+  tab.click("Ride on")
+  wait(750ms)
   expect is_standing_at(tab, 6.25, spot) and not is_standing_at(tab, 6.25, home)
 
   // Robin's hands are up for the favor, which is 4.3 m up and toward the float.
