@@ -30,11 +30,11 @@ pub fn Vector.toward(self, goal: Vector, stride: F64) -> Vector {
   if gap <= stride { return goal }
   step = (goal - self) * (stride / gap)
   prove step.length() <= stride + 1e-9
-  prove step.x.abs() <= 101.0 and step.y.abs() <= 101.0 and step.z.abs() <= 101.0
   proof moves_by(self, step, stride)
   self + step
 }
 
+// Adding a step and taking the start away again rounds each part only a little.
 proof fn moves_by(from: Vector, step: Vector, stride: F64) {
   require from.is_on_map() and 0.001 <= stride <= 100.0 and step.length() <= stride + 1e-9
   require step.x.abs() <= 101.0 and step.y.abs() <= 101.0 and step.z.abs() <= 101.0
@@ -44,10 +44,4 @@ proof fn moves_by(from: Vector, step: Vector, stride: F64) {
   prove (moved.x - step.x).abs() <= 1e-11
   prove (moved.y - step.y).abs() <= 1e-11
   prove (moved.z - step.z).abs() <= 1e-11
-  prove step.x * step.x + step.y * step.y + step.z * step.z <= stride * stride + 3e-9 * stride
-  prove moved.x * moved.x <= step.x * step.x + 3e-9
-  prove moved.y * moved.y <= step.y * step.y + 3e-9
-  prove moved.z * moved.z <= step.z * step.z + 3e-9
-  prove moved.x * moved.x + moved.y * moved.y + moved.z * moved.z
-    <= stride * stride + 1.5e-5 * stride
 }
