@@ -25,23 +25,38 @@ These are proved, for any street and any throws:
 
 - **Nobody holds more than two favors.**
 - **A favor goes to the first free hand that can reach it.** Time moves in ticks of 1/120 s. After each tick, a favor that was in the air is with someone who can reach it, or else no free hand can reach it. Nobody whose hand is still free had more arm to spare than the catcher. Working out where the favor is, and how much arm someone has to spare, is only tested.
+- **Nothing changes a flight once it's thrown,** nor the street, nor anyone's build or place. A throw moves nobody and takes no time.
+- **People in deck chairs never move, and nobody outruns their pace,** even when they're jostled. That's 1.6 m/s for a child, 2 for a grown-up, 2.8 for a top hat and 1.9 on stilts, with 0.02 mm a tick allowed for rounding. That they do get up to that pace is only tested.
+- **Someone who goes for a favor keeps to it, and to the spot that they picked, until it comes down** or they have enough. Enough is two for a top hat, on stilts or not, and one for everyone else. Anyone who wants more and isn't chasing goes for a favor if they judge one to be worth it. That judgment is only tested.
 - **Each favor is caught, dropped or still in the basket** when the parade is over. Until then it may also be in the air, and those four counts always add up to the basket that she started with. A favor is dropped only when it reaches the ground, and once it's caught or dropped, it stays so.
+- **She can throw until the basket is empty or the float finishes,** and the parade is over once it has finished and nothing is in the air. Working out how far the float has come is only tested.
 - **The score counts different people pleased.** A person's first catch adds one, and their second catch, a throw or a drop adds nothing.
+- **A score earns the rosette that's given above.** That the page passes it the score is only tested.
+- **Each street is set to show less of the guide than the one before.** Drawing just that much is only tested.
+
+Tests can't read words from a canvas, so the ones that matter are proved too, as far as the call that letters them. These proofs assume that Stet's page runtime behaves as its model says.
+
+- The crowd picture's title has the street's name, the score and the size of the crowd. Each name tag is its sitter's, and the counts of leftover and dropped favors are the basket's.
+- A cheer says "+1" only for news of someone newly pleased. That the news matches what happened is only tested.
+
+One thing is checked as the page runs. The proof about pace needs everyone to be within 10 km of the start, and a step from or to anywhere else would panic.
 
 These are only tested:
 
 - A throw inherits the float's speed, its heading and swing on a bend, and its rise or fall on a bump. The tests compare landings with ones worked out by hand.
-- Spectators take a moment to react, step in, and can be drawn off by a decoy.
+- Spectators take a moment to react, pick a spot near their place, keep clear of each other, and go back afterward. A decoy gets a favor past a top hat.
 - Everyone on every street can be pleased, and one well-aimed toss for each person leaves some children out.
-- The action pauses while a throw is set, and while a dialog is open. Holding Space, a double click or an interrupted touch throws nothing.
-- The scoreboard, the aiming guide, the crowd picture and its list show what happened. The tests read the figures, and sample the canvases' pixels.
+- The action pauses while a throw is set, and while a dialog is open. Holding Space, a double click or an interrupted touch throws nothing, and an interrupted drag lets go of the pin.
+- People are drawn where they've stepped to, reaching for a favor or holding what they caught. The guide shows 100%, 70%, 55% and 40% of a flight on the four streets. The tests sample the canvas's pixels.
+- The scoreboard, the rosette, the best scores, the crowd picture and its list show what happened. Of the saved file, the tests read only its name, and that it's a PNG of the picture's width.
 
-Nothing checks how the music and the effects sound.
+Nothing checks how the music and the effects sound, that turning them off silences them, or that the menu's parade stands still for someone who asks for reduced motion.
 
 ### Where the brief was silent
 
 - Catching takes no skill. Anyone with a free hand takes a favor that passes within reach, even if they're chasing another.
 - Top hats chase until they hold two. Everyone else stops chasing at one, and people in deck chairs never move.
+- People go round each other, and wait if there's no room to.
 - A dropped favor stays on the ground, and no throw is taken after the finish.
 - She can throw ten meters, before the float adds its part.
 
@@ -51,7 +66,7 @@ It's all in site/src.
 
 | Part | Files |
 |-|-|
-| The rules, with no vars or views | `basket`, `catching` and `parade` have the claims above. `street`, `flight` and `spectator` have the motion, and `routes` has the four streets |
+| The rules, with no vars or views | `basket`, `catching`, `parade` and `medals` have most of the claims above. `street`, `flight`, `spectator` and `vector` have the motion, and `routes` has the four streets |
 | The state | `game`, with `records` and `sound` |
 | The views | `app`, `menu`, `stage`, `scoreboard`, `controls`, `caption`, `picture` and `help` |
 | The drawings | `art/`, placed by `camera` and `seating` |
