@@ -48,6 +48,18 @@ test "a worse ride leaves the best score alone" {
   expect tab.texts(css("small"))[0] == "Best: 7 of 12"
 }
 
+// A tab that's frozen in the background doesn't hear what other tabs save.
+test "a worse ride leaves alone a best score that this tab hasn't heard of" {
+  set_time_limit(120s)
+  tab = start_ride()
+  tab.store(:local, slot, `{"best_scores":{"thimble_lane":11}}`, is_heard: false)
+  for _ in 0..30 { tab.press("space") }
+  wait(8s)
+  expect tab.texts(css("h1")) == ["1 of 12 pleased"] and tab.texts(css("dd")).last() == "11"
+  tab.reload()
+  expect tab.texts(css("small"))[0] == "Best: 11 of 12"
+}
+
 test "a better ride replaces the best score of its own street, and no other" {
   set_time_limit(120s)
   tab = open_menu()
