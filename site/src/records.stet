@@ -3,18 +3,34 @@ import json { Json }
 import storage
 import ./routes { Route }
 
-data Records { best_scores: Map<Text, Int> = Map() }
+type Records { best_scores: Map<Text, Int> = Map() }
+  // No street's best score is ever lowered or forgotten.
+  claim every method {
+    every route: Route {
+      if old @best(route) is some(record) { @best(route) is some(kept) and kept >= record }
+    }
+  }
+
 Records is Json
 
-live saved = storage.slot("throws-from-the-float", Records {})
-
 // A saved score that the street couldn't have given is ignored.
-pub fn best(route: Route) -> Size? {
-  score = try @saved.value.best_scores.get(route.name)
+fn Records.best(self, route: Route) -> Size? {
+  score = try @best_scores.get(route.name)
   if 0 <= score <= route.crowd_size() { score } else { none }
 }
 
+fn Records.note(edit self, route: Route, score: Size) {
+  require score <= route.crowd_size()
+  claim @best(route) == some(max(old @best(route) else 0, score))
+
+  @best_scores[route.name] = score
+}
+
+live saved = storage.slot("throws-from-the-float", Records {})
+
+pub fn best(route: Route) -> Size? { @saved.value.best(route) }
+
 pub fn note(route: Route, score: Size) {
   if best(route) is some(record) and record >= score { return }
-  @saved.change(it => it.best_scores[route.name] = score)
+  @saved.change(it => it.note(route, score))
 }
