@@ -23,6 +23,7 @@ fn Records.note(edit self, route: Route, score: Size) {
   require score <= route.crowd_size()
   claim @best(route) == some(max(old @best(route) else 0, score))
 
+  if @best(route) is some(record) and record >= score { return }
   @best_scores[route.name] = score
 }
 
@@ -30,7 +31,5 @@ live saved = storage.slot("throws-from-the-float", Records {})
 
 pub fn best(route: Route) -> Size? { @saved.value.best(route) }
 
-pub fn note(route: Route, score: Size) {
-  if best(route) is some(record) and record >= score { return }
-  @saved.change(it => it.note(route, score))
-}
+// `change` compares with the newest saved score, which this tab may not have heard of.
+pub fn note(route: Route, score: Size) { @saved.change(it => it.note(route, score)) }
