@@ -103,6 +103,21 @@ test "a drag that's interrupted lets go of the pin" {
   expect is_pin_at(tab, -1.0, -4.0) and counts(tab)[1] == "15"
 }
 
+test "a drag stays put while the window is too low to show the street, and its throw lands" {
+  tab = start_ride()
+  point_at(tab, 0.0, Vector { x: 3.0, y: 4.0 })
+  tab.pointer_down()
+  tab.resize(900, 110)
+  tab.point_at(css(".scoreboard"), 300.0, 20.0)
+  tab.pointer_up()
+  tab.resize(900, 600)
+  expect is_pin_at(tab, 3.0, 4.0)
+
+  tab.click("Throw")
+  wait(2s)
+  expect counts(tab) == ["0 of 12", "14", "0", "1"]
+}
+
 test "of two fingers, the later has the pin, even once the earlier is lifted" {
   tab = start_ride(has_touch: true)
   [first, second, third] = [(3.0, 4.0), (-1.0, -4.0), (5.0, 5.0)].map(
