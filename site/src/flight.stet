@@ -15,8 +15,8 @@ pub table Arc | label: Str | seconds: F64 | hint: Str {
 }
 
 // `aim` goes along the ground, from the seamstress to where the favor would land if the float were
-// standing still.
-pub data Throw { aim: Vector, arc: Arc }
+// standing still. A favor whose aim wasn't a number would never come down.
+pub data Throw { aim: Vector, arc: Arc } where aim.x.is_finite() and aim.y.is_finite()
 
 // The velocity that her arm gives the favor, before the float adds its own.
 pub fn Throw.velocity(self) -> Vector {

@@ -139,6 +139,18 @@ test "the parade waits for a favor that's thrown at the last moment, and takes n
   expect parade.is_over()
 }
 
+test "any throw that can be set is down within three seconds, even off a bump" (
+  throw: Throw,
+  ticks: u8,
+) {
+  street = Street { stretches: [Stretch { length: 8.0, degrees: 40.0 }], bumps: [3.0], speed: 3.0 }
+  var parade = Parade(street, [standing(:tall, 4.0, -4.0)], 1)
+  for _ in 0..ticks { parade.tick() }
+  expect parade.throw(throw)
+  parade.wait(3.0)
+  expect parade.basket.fates[0] is :caught(_) | :dropped and parade.is_over()
+}
+
 type Decimeters = Int where -70 <= it <= 70
 data Move { arc: Arc, ahead: Decimeters, away: Decimeters, ticks: u8 }
 
