@@ -11,9 +11,12 @@ const longest_frame = 0.25
 
 live props = town.lay_out(game.route.parade().street, Int(game.route))
 
-// The menu takes up the top and the bottom, so the street is shown smaller behind it.
-fn camera_for(width: F64, height: F64) -> Camera {
+// There's none if the window leaves no room for the street.
+fn camera_for(width: F64, height: F64) -> Camera? {
+  if width == 0.0 or height == 0.0 { return none }
   camera = Camera.following(game.parade.street, game.now, width, height)
+
+  // The menu takes up the top and the bottom, so the street is shown smaller behind it.
   if game.phase == :menu and width > height { camera.pulled_back(1.35) } else { camera }
 }
 
@@ -22,7 +25,7 @@ pub view Stage() {
   var dragging: Int? = none
 
   fn aim(event: PointerEvent) {
-    camera = camera_for(event.width, event.height)
+    camera = camera_for(event.width, event.height) else return
     game.aim_at(camera.ground_under(Flat { x: event.x, y: event.y }))
   }
 
@@ -56,7 +59,7 @@ fn animate(canvas: HTMLCanvasElement) {
 
 fn paint(canvas: HTMLCanvasElement, pen: CanvasRenderingContext2D) {
   (width, height) = (F64(canvas.client_width), F64(canvas.client_height))
-  if width == 0.0 or height == 0.0 { return }
+  camera = camera_for(width, height) else return
 
   // Setting a canvas's size makes it start afresh, so that's only done when the size has changed.
   sharpness = min(window.device_pixel_ratio, 2.0)
@@ -73,5 +76,5 @@ fn paint(canvas: HTMLCanvasElement, pen: CanvasRenderingContext2D) {
     none
   }
 
-  scene.draw(pen, camera_for(width, height), @props, game.parade, game.now, aiming)
+  scene.draw(pen, camera, @props, game.parade, game.now, aiming)
 }
