@@ -1,3 +1,4 @@
+import ./flight { Arc }
 import ./routes { Route }
 import ./street { Stretch }
 
@@ -26,4 +27,28 @@ test "there's no talk of decoys for a child who stands alone" {
   var later = parade
   for _ in 0..840 { later.tick() }
   expect advice(later, Throw.landing_on(pip.home, later.street, later.now(), :toss)) is none
+}
+
+// A ride with no throws yet, when the float is nearly level with this person.
+fn approaching(route: Route, name: Str) -> Parade {
+  place = route.places().first_where(place => place.name == name) else panic("no {name}")
+  var parade = route.parade()
+  while parade.now() * parade.street.speed < place.along - 1.5 { parade.tick() }
+  parade
+}
+
+fn number_of(parade: Parade, name: Str) -> Int {
+  parade.crowd.find_where(spectator => spectator.name == name) else panic("no {name}")
+}
+
+fn throw_past(parade: Parade, name: Str, beyond: F64, arc: Arc) -> Throw {
+  feet = parade.crowd[number_of(parade, name)].position
+  outward = feet - parade.street.hand_at(parade.now()).on_ground()
+  Throw.landing_on(feet + outward.with_length(beyond), parade.street, parade.now(), arc)
+}
+
+test "a throw at Bean gets advice about Bean, though Otter is near too" {
+  parade = approaching(:bobbin_bend, "Bean")
+  expect advice(parade, throw_past(parade, "Bean", 0.0, :toss))
+    == "Tall Quinn will grab what's meant for Bean. Lob a decoy a few steps to one side first."
 }
