@@ -1,5 +1,6 @@
 import ./flight { Arc }
 import ./routes { Route }
+import ./spectator { Build }
 import ./street { Stretch }
 
 test "the float's motion is described on a straight, a bend and both sides of a bump" {
@@ -51,4 +52,34 @@ test "a throw at Bean gets advice about Bean, though Otter is near too" {
   parade = approaching(:bobbin_bend, "Bean")
   expect advice(parade, throw_past(parade, "Bean", 0.0, :toss))
     == "Tall Quinn will grab what's meant for Bean. Lob a decoy a few steps to one side first."
+}
+
+// The name of whoever ends up with this throw.
+fn catcher_of(take parade: Parade, throw: Throw) -> Text? {
+  favor = parade.basket.thrown
+  expect parade.throw(throw)
+  while parade.basket.fates[favor] == :in_air { parade.tick() }
+  if parade.basket.fates[favor] is :caught(person) { parade.crowd[person].name } else { none }
+}
+
+fn names_of(route: Route, build: Build) -> List<Text> {
+  route.places().filter(place => place.build == build).map(place => place.name)
+}
+
+test "a toss that a top hat would take gets a warning, about the child it's meant for" (
+  route: Route,
+) {
+  children = names_of(route, :child)
+  top_hats = names_of(route, :tall) + names_of(route, :stilts)
+  for child in children {
+    parade = approaching(route, child)
+    for beyond in [0.0, 0.3, 0.6] {
+      toss = throw_past(parade, child, beyond, :toss)
+      words = advice(parade, toss) else ""
+      expect children.all(other => other == child or not words.contains("for {other}."))
+      if catcher_of(parade, toss) is some(catcher) and top_hats.has(catcher) {
+        expect words.contains("will grab what's meant for {child}.")
+      }
+    }
+  }
 }
