@@ -3,6 +3,7 @@ import ./favors
 import ./flight { Flight, Throw }
 import ./parade { News, Parade }
 import ./street { Street }
+import ./vector { Vector }
 
 // A greedy person guards any child who is this close to them.
 const guarding_distance = 2.0
@@ -31,19 +32,22 @@ pub fn motion(street: Street, now: F64) -> Text {
 
 // A tip for someone who is setting this throw, if it would come down near a child who is guarded.
 pub fn advice(parade: Parade, plan: Throw) -> Text? {
-  landing = Flight(parade.street, parade.now(), plan).landing()
-  for person, child in parade.crowd {
-    if child.build != :child or parade.basket.is_pleased(person) { continue }
-    if child.home.distance_to(landing) > 3.0 { continue }
-    guard = parade.crowd[guard_of(parade, person) else continue]
-    if guard.chase is none {
-      return "{guard.name} will grab what's meant for {child.name}. Lob a decoy a few steps to one side first."
-    }
-
-    return "{guard.name} has gone for the decoy. Now dart one just past {child.name}'s feet!"
+  person = try child_near(parade, Flight(parade.street, parade.now(), plan).landing())
+  child = parade.crowd[person]
+  guard = parade.crowd[try guard_of(parade, person)]
+  if guard.chase is none {
+    return "{guard.name} will grab what's meant for {child.name}. Lob a decoy a few steps to one side first."
   }
 
-  none
+  "{guard.name} has gone for the decoy. Now dart one just past {child.name}'s feet!"
+}
+
+// The nearest child who has no favor, if there's one within a few steps.
+fn child_near(parade: Parade, point: Vector) -> Int? {
+  parade.children()
+    .filter(child => not parade.basket.is_pleased(child))
+    .filter(child => parade.crowd[child].home.distance_to(point) <= 3.0)
+    .min_by(child => parade.crowd[child].home.distance_to(point))
 }
 
 fn guard_of(parade: Parade, child: Int) -> Int? {
