@@ -83,3 +83,26 @@ test "a toss that a top hat would take gets a warning, about the child it's mean
     }
   }
 }
+
+test "a top hat who is after the child's own favor hasn't gone for a decoy" {
+  var parade = approaching(:thimble_lane, "Wren")
+  expect parade.throw(throw_past(parade, "Wren", 0.4, :toss))
+  for _ in 0..40 { parade.tick() }
+
+  dart = throw_past(parade, "Wren", 0.6, :dart)
+  expect catcher_of(parade, dart) == "Lofty Sam"
+  expect advice(parade, dart)
+    == "Lofty Sam is after a favor, but a dart wouldn't get to Wren just now."
+}
+
+test "of Finch's two top hats, the warning names the one who is now in the way" {
+  var parade = approaching(:grand_parade, "Finch")
+  aside = parade.street.pose_at(45.5).offset(right: 4.5)
+  expect parade.throw(Throw.landing_on(aside, parade.street, parade.now(), :lob))
+  for _ in 0..160 { parade.tick() }
+
+  dart = throw_past(parade, "Finch", 0.6, :dart)
+  expect catcher_of(parade, dart) == "Maypole Max"
+  expect advice(parade, dart)
+    == "Maypole Max will grab what's meant for Finch. Lob a decoy a few steps to one side first."
+}
