@@ -106,3 +106,30 @@ test "of Finch's two top hats, the warning names the one who is now in the way" 
   expect advice(parade, dart)
     == "Maypole Max will grab what's meant for Finch. Lob a decoy a few steps to one side first."
 }
+
+type Aside = Int where -25 <= it <= 25
+
+test "whatever the decoy, the player is told to dart one only if the child would get it" (
+  route: Route,
+  pick: u8,
+  decimeters: Aside,
+  ticks: u8,
+) {
+  places = route.places()
+  guarded = places.filter(child => {
+    child.build == :child
+      and places.any(other => other.build.is_greedy() and (other.along - child.along).abs() < 1.5)
+  })
+
+  child = guarded[Int(pick) % guarded.size]
+  var parade = approaching(route, child.name)
+  aside =
+    parade.street.pose_at(child.along + F64(decimeters) / 10.0).offset(right: child.side * 0.9)
+  expect parade.throw(Throw.landing_on(aside, parade.street, parade.now(), :lob))
+  for _ in 0..ticks { parade.tick() }
+
+  dart = throw_past(parade, child.name, 0.6, :dart)
+  if (advice(parade, dart) else "").contains("Now dart one just past {child.name}'s feet") {
+    expect catcher_of(parade, dart) == child.name
+  }
+}
