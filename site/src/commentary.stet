@@ -6,7 +6,10 @@ import ./street { Street }
 import ./vector { Vector }
 
 // A greedy person guards any child who is this close to them.
-const guarding_distance = 2.0
+const guarding_distance = 2.5
+
+// A dart that would land this far behind a child goes by at the height of their hands.
+const just_past = 0.6
 
 pub fn describe(parade: Parade, news: News) -> Text {
   favor = favors.name(news.favor)
@@ -34,9 +37,18 @@ pub fn motion(street: Street, now: F64) -> Text {
 pub fn advice(parade: Parade, plan: Throw) -> Text? {
   person = try child_near(parade, Flight(parade.street, parade.now(), plan).landing())
   child = parade.crowd[person]
-  guard = parade.crowd[try guard_of(parade, person)]
+  guards = guards_of(parade, person)
+  if guards.is_empty() { return none }
+
+  // Of two guards, the one to name is whoever would take a dart, or else one who has been lured.
+  catcher = dart_catcher(parade, child.position)
+  guard = parade.crowd[try guards.min_by(it => (catcher != it, parade.crowd[it].chase is none))]
   if guard.chase is none {
     return "{guard.name} will grab what's meant for {child.name}. Lob a decoy a few steps to one side first."
+  }
+
+  if catcher != person {
+    return "{guard.name} is after a favor, but a dart wouldn't get to {child.name} just now."
   }
 
   "{guard.name} has gone for the decoy. Now dart one just past {child.name}'s feet!"
@@ -50,13 +62,20 @@ fn child_near(parade: Parade, point: Vector) -> Int? {
     .min_by(child => parade.crowd[child].home.distance_to(point))
 }
 
-fn guard_of(parade: Parade, child: Int) -> Int? {
-  for person, spectator in parade.crowd {
+fn guards_of(parade: Parade, child: Int) -> List<Int> {
+  parade.everyone().filter(person => {
+    spectator = parade.crowd[person]
     is_near = spectator.home.distance_to(parade.crowd[child].home) < guarding_distance
-    if is_near and spectator.build.is_greedy() and parade.basket.has_free_hand(person) {
-      return person
-    }
-  }
+    is_near and spectator.build.is_greedy() and parade.basket.has_free_hand(person)
+  })
+}
 
-  none
+// Who would get a dart that's thrown just past these feet. It's tried on a copy of the parade.
+fn dart_catcher(take parade: Parade, feet: Vector) -> Int? {
+  outward = feet - parade.street.hand_at(parade.now()).on_ground()
+  dart = Throw.landing_on(feet + outward.with_length(just_past), parade.street, parade.now(), :dart)
+  favor = parade.basket.thrown
+  if not parade.throw(dart) { return none }
+  while parade.basket.fates[favor] == :in_air { parade.tick() }
+  if parade.basket.fates[favor] is :caught(person) { person } else { none }
 }

@@ -118,7 +118,7 @@ pub fn Parade.is_over(self) -> Bool {
   @is_at_end() and not @basket.fates.has(:in_air)
 }
 
-fn Parade.everyone(self) -> List<Int> { List.filled_by(@crowd.size, person => person) }
+pub fn Parade.everyone(self) -> List<Int> { List.filled_by(@crowd.size, person => person) }
 
 pub fn Parade.children(self) -> List<Int> {
   claim result == range_list(0, @crowd.size).filter(person => @crowd[person].build == :child)
