@@ -154,6 +154,41 @@ test "holding Space or clicking twice doesn't throw by accident" {
   expect tab.is_visible("Throw") and counts(tab)[1] == "15"
 }
 
+// What the page shows once a key has been held on this button, while a throw was being set.
+fn after_holding(key: Str, button: Str, repeats: Int) -> Text {
+  tab = start_ride()
+  tab.press("space")
+  tab.focus(button)
+  tab.key_down(key)
+  for _ in 0..repeats { tab.key_repeat(key) }
+  tab.key_up(key)
+  screen = tab.screen()
+  tab.store(:local, "throws-from-the-float-muted", none)
+  tab.close()
+  screen
+}
+
+test "holding a shortcut does the same as pressing it, unless it moves the pin" {
+  set_time_limit(120s)
+  for command in commands {
+    if command.id is :nudge(_) { continue }
+    expect after_holding(command.keys, "Throw", 1) == after_holding(command.keys, "Throw", 0)
+  }
+
+  tab = start_ride()
+  pin(tab, 0.0, -1.0, 4.0)
+  tab.key_down("right")
+  for _ in 0..4 { tab.key_repeat("right") }
+  tab.key_up("right")
+  expect is_pin_at(tab, 0.0, 4.0)
+}
+
+test "holding Enter presses a button once, and nothing on the screen that it leads to" {
+  set_time_limit(120s)
+  button = each("Throw", "All streets")
+  expect after_holding("enter", button, 1) == after_holding("enter", button, 0)
+}
+
 test "Space throws, even when another button was the last to be clicked" {
   tab = start_ride()
   tab.press("space")
