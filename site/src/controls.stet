@@ -26,13 +26,12 @@ pub const commands: List<Command<Move>> = [
 var listener = shortcuts.Listener()
 
 pub fn press(event: KeyEvent) {
-  // A key that's held down would aim and throw over and over, until the basket was empty.
-  if event.repeat and event.key is " " | "Enter" {
-    event.prevent_default()
-    return
-  }
+  // Only the arrows repeat. A held Space or Enter would aim and throw until the basket was empty.
+  if event.repeat and event.key == "Enter" { event.prevent_default() }
+  move = @listener.press(event, commands) else return
+  if event.repeat and move is not :nudge(_) { return }
 
-  match @listener.press(event, commands) else return {
+  match move {
     :aim_or_throw => if game.phase == :aiming { game.throw() } else { game.start_aiming() }
     :ride_on => game.ride_on()
     :choose(arc) => game.choose_arc(arc)
