@@ -1,4 +1,4 @@
-import test_tabs { role, wait }
+import test_tabs { css, role, wait }
 import ./player { counts, progress, start_ride }
 
 with test_tabs
@@ -32,4 +32,14 @@ test "a throw that's being set is still there after the help" {
   tab.click("How to play")
   tab.press("escape")
   expect not tab.is_visible(role(:dialog, "How to play")) and tab.is_visible("Throw")
+}
+
+test "whatever a mouse finds out by resting on a button, the keyboard finds in the help" {
+  tab = start_ride()
+  buttons = ["All streets", "Turn sound off", "How to play", "Dart", "Toss", "Lob"]
+  expect tab.count(css("[title]")) == buttons.size
+  tips = buttons.map(button => tab.attribute(button, "title") else panic("{button} has no tip"))
+
+  tab.press("?")
+  for tip in tips { expect tab.has_text(role(:dialog, "How to play"), tip) }
 }
