@@ -14,6 +14,19 @@ ol {
   max-width: calc(100vw - 2rem);
 }
 
+.legend {
+  padding: 0;
+  list-style: none;
+}
+
+.legend li { margin: 0; }
+
+.tools {
+  display: flex;
+  flex-wrap: wrap;
+  gap: 0.25rem 1.5rem;
+}
+
 .keys {
   display: block;
   columns: 16rem;

@@ -1,7 +1,9 @@
 // How to play.
+import icons { Icon }
 import widgets/dialog
 import widgets/shortcuts
 import ./controls
+import ./flight { Arc }
 
 pub view Help(on.close) {
   <dialog.Dialog class="help" aria-label="How to play" on.close={on.close()}>
@@ -26,6 +28,14 @@ pub view Help(on.close) {
       "A favor goes to the first free hand that can reach it, and nobody holds more than two. "
       "You score one point for each person pleased, so a second catch adds nothing."
     </p>
+    <ul class="legend" aria-label="Kinds of throw">
+      for arc in Arc.all { <li><b>"{arc.label}. "</b>{arc.hint}</li> }
+    </ul>
+    <ul class="legend tools" aria-label="Buttons above the street">
+      <li><Icon name={icons.arrow_left}/>" All streets"</li>
+      <li><Icon name={icons.volume_2}/>" Turn sound off or on"</li>
+      <li><Icon name={icons.circle_question_mark}/>" How to play"</li>
+    </ul>
     <shortcuts.Sheet class="keys" commands={controls.commands}/>
     <footer><button class="primary" on.click={on.close()}>"Got it"</button></footer>
   </dialog.Dialog>
