@@ -97,3 +97,25 @@ test "keys don't reach the game from behind the question about leaving" {
   expect tab.is_visible("Throw") and counts(tab)[1] == "14"
   expect tab.texts(css("[aria-pressed=true]")) == ["Toss"]
 }
+
+test "the browser asks before a reload only while that would lose a ride's throws" {
+  set_time_limit(120s)
+  tab = start_ride()
+  tab.reload()
+  expect tab.browser_messages() == []
+
+  tab.click("Ride Thimble Lane")
+  for _ in 0..2 { tab.press("space") }
+  tab.reload()
+  expect tab.browser_messages() == ["Leave site?"]
+
+  // The menu's own throws are nobody's loss, and by the picture the score has been saved.
+  wait(3s)
+  tab.reload()
+  tab.click("Ride Thimble Lane")
+  for _ in 0..30 { tab.press("space") }
+  wait(8s)
+  expect tab.is_visible("Who got what")
+  tab.reload()
+  expect tab.browser_messages() == ["Leave site?"]
+}
