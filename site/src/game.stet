@@ -1,4 +1,5 @@
 // The state of the page, and everything that the player can do to it.
+import router
 import widgets/dialog
 import ./autopilot
 import ./flight { Arc, Throw, longest_throw }
@@ -45,11 +46,19 @@ pub fn show_menu() {
   @phase = :menu
 }
 
+live has_throws_to_lose = @is_on_board and @parade.basket.thrown > 0
+
+task guard_the_ride {
+  run while @has_throws_to_lose
+
+  await router.ask_before_leaving("Leave the parade? This ride's score won't be kept.")
+}
+
 // The float waits while the question is open.
 pub action leave() {
   skip if running
 
-  if @parade.basket.thrown == 0 or await confirm_leaving() { show_menu() }
+  if not @has_throws_to_lose or await confirm_leaving() { show_menu() }
 }
 
 fn confirm_leaving() -> Bool {
