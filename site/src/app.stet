@@ -6,7 +6,10 @@ import ./help { Help }
 import ./menu { Menu }
 import ./picture { Picture }
 import ./scoreboard { Scoreboard }
+import ./speaker { BrowserSpeaker, Speaker }
 import ./stage { Stage }
+
+with Speaker = BrowserSpeaker {}
 
 view Page() {
   <main class="light" on.keydown={if game.is_on_board { controls.press(event) }}>

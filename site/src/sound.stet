@@ -1,16 +1,11 @@
 // The band, and the sounds of throws and catches.
-import browser
 import storage
 import ./parade { Outcome }
+import ./speaker { Note, Speaker }
 import ./tune
-
-const middle_c = 261.63
 
 live muting = storage.slot("throws-from-the-float-muted", false)
 pub live is_muted = @muting.value
-
-// A browser allows sound only after a click or a key press, so this is made for the first note.
-var audio: AudioContext? = none
 
 pub fn toggle() { @muting.set(not @is_muted) }
 
@@ -39,25 +34,6 @@ fn arpeggio(pitches: [Int], gap: F64) {
   for i, pitch in pitches { play(pitch, 0.45, volume: 0.12, delay: F64(i) * gap) }
 }
 
-fn frequency(pitch: Int) -> F64 { middle_c * (F64(pitch) / 12.0).exp2() }
-
-// `slide` is how many semitones the note bends by.
 fn play(pitch: Int, seconds: F64, volume: F64 = 0.1, delay: F64 = 0.0, slide: Int = 0) {
-  if @is_muted { return }
-  if @audio is none and window.supports("AudioContext") { @audio = AudioContext() }
-  context = @audio else return
-  (start, end) = (context.current_time + delay, context.current_time + delay + seconds)
-
-  tone = OscillatorNode(context, type: :triangle)
-  tone.frequency.set_value_at_time(frequency(pitch), start)
-  tone.frequency.exponential_ramp_to_value_at_time(frequency(pitch + slide), end)
-  envelope = GainNode(context, gain: 0.0)
-  envelope.gain.set_value_at_time(0.0, start)
-  envelope.gain.linear_ramp_to_value_at_time(volume, start + 0.012)
-  envelope.gain.exponential_ramp_to_value_at_time(0.001, end)
-
-  tone.connect(envelope)
-  envelope.connect(context.destination)
-  tone.start(start)
-  tone.stop(end)
+  if not @is_muted { Speaker.play(Note { pitch, seconds, volume, delay, slide }) }
 }
