@@ -1,5 +1,5 @@
-import test_tabs { css, role, wait }
-import ./player { counts, open_menu, progress, start_ride }
+import test_tabs { BrowserTab, css, role, wait }
+import ./player { counts, hex, open_menu, progress, start_ride, street }
 
 with test_tabs
 
@@ -18,6 +18,20 @@ test "the menu lists the streets, and its own parade is no part of the player's"
   tab.click("Ride Grand Parade")
   expect counts(tab) == ["0 of 29", "30", "0", "0"] and progress(tab) == "0"
   expect tab.stored(:local, slot) is none
+}
+
+fn colors_across(tab: BrowserTab) -> List<Text> {
+  List.filled_by(20, i => hex(tab.color_at(street, 20.0 + F64(i) * 44.0, 330.0)))
+}
+
+test "the menu's parade rolls on, unless the player has asked for reduced motion" {
+  is_reduced = each(false, true)
+  tab = open_menu()
+  tab.set_reduced_motion(is_reduced)
+  wait(250ms)
+  before = colors_across(tab)
+  wait(2s)
+  expect (colors_across(tab) == before) == is_reduced
 }
 
 test "Space starts the first street, and doesn't also pause it" {
