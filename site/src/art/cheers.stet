@@ -20,7 +20,11 @@ pub fn draw(pen: Pen, parade: Parade, now: F64) {
 
 // `age` runs from 0 to 1.
 fn draw_one(pen: Pen, parade: Parade, news: News, age: F64) {
+  claim felt.tag.calls.size == 1
   claim before felt.tag(words: words) { words.starts_with("+1") == (news.outcome is :pleased(_)) }
+  claim before felt.tag(words: words) {
+    if news.outcome is :pleased(person) { words == "+1 {parade.crowd[person].name}" }
+  }
 
   rise = at(0.0, -0.5 - age * 0.5)
   match news.outcome {

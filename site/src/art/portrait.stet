@@ -69,6 +69,7 @@ fn draw_backdrop(pen: Pen, seating: Seating, floor: F64) {
 
 // People hold up what they caught, and the others let their arms hang.
 fn draw_sitter(pen: Pen, parade: Parade, seat: Seat) {
+  claim felt.tag.calls.size == 1
   claim before felt.tag(words: words) { words == parade.crowd[seat.person].name }
 
   spectator = parade.crowd[seat.person]
@@ -91,9 +92,13 @@ fn draw_sitter(pen: Pen, parade: Parade, seat: Seat) {
 }
 
 fn draw_leftovers(pen: Pen, basket: Basket, width: F64, floor: F64) {
+  claim felt.tag.calls.size == 2
   claim before felt.tag(words: words) {
-    words == "In the basket: {basket.tally().in_basket}"
-      or words == "Dropped: {basket.tally().dropped}"
+    if felt.tag.calls.size == 0 {
+      words == "In the basket: {basket.tally().in_basket}"
+    } else {
+      words == "Dropped: {basket.tally().dropped}"
+    }
   }
 
   left = basket.favors(:in_basket)
