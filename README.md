@@ -9,6 +9,12 @@ It's a web page, written in Stet and drawn on a 2D canvas. Stet's pages are expe
     stet prove
     stet release        # writes the site to site/dist
 
+## Questions for the owner
+
+1. **Is 1/120 s fine enough for "the first free hand"?** Hands are compared only at each tick. In 26,659 random throws, 3 went to someone who came within reach second in that tick, and 6 brushed a hand between ticks, by under a millimeter, and weren't taken there. The alternative is to work out the instant at which each hand is reached, and to restate the proof for that.
+2. **Should Space press a button that someone has tabbed to?** During a ride it always pauses or throws, so Space on "Ride on" spends a favor, and only Enter presses the button. The alternative is that Space stops throwing whenever another button has the focus.
+3. **May the caption cover people?** On a phone that's held sideways, it can hide someone on the far sidewalk at a bend. The alternative is a strip of its own, which would make the street smaller.
+
 ## How to play
 
 1. **Press on the street** (or Space) to pause. Drag the blue pin (or use the arrow keys) to where you'd throw if the float were standing still.
@@ -17,7 +23,7 @@ It's a web page, written in Stet and drawn on a 2D canvas. Stet's pages are expe
 
 To get past a top hat, lob a decoy a few steps to one side, pause again once they've gone for it, and dart a favor to the child. Or fill both their hands, if you can spare a favor.
 
-Pleasing half the street earns a bronze rosette, three quarters silver, and everyone gold. The browser keeps your best score on each street. M turns the sound off, and ? shows the help.
+Pleasing half the street earns a bronze rosette, three quarters silver, and everyone gold. The browser keeps your best score on each street. During a ride, M turns the sound off, and ? shows the help.
 
 ## The rules
 
@@ -28,29 +34,33 @@ These are proved, for any street and any throws:
 - **Nothing changes a flight once it's thrown,** nor the street, nor anyone's build or place. A throw moves nobody and takes no time.
 - **People in deck chairs never move, and nobody outruns their pace,** even when they're jostled. That's 1.6 m/s for a child, 2 for a grown-up, 2.8 for a top hat and 1.9 on stilts, with 0.02 mm a tick allowed for rounding. That they do get up to that pace is only tested.
 - **Someone who goes for a favor keeps to it, and to the spot that they picked, until it comes down** or they have enough. Enough is two for a top hat, on stilts or not, and one for everyone else. Anyone who wants more and isn't chasing goes for a favor if they judge one to be worth it. That judgment is only tested.
-- **Each favor is caught, dropped or still in the basket** when the parade is over. Until then it may also be in the air, and those four counts always add up to the basket that she started with. A favor is dropped only when it reaches the ground, and once it's caught or dropped, it stays so.
+- **Each favor is caught, dropped or still in the basket** when the parade is over. Until then it may also be in the air, and those four counts always add up to the basket that she started with. A favor is dropped only when it reaches the ground, and once it's caught or dropped, it stays so. That every favor does come down is only tested.
 - **She can throw until the basket is empty or the float finishes,** and the parade is over once it has finished and nothing is in the air. Working out how far the float has come is only tested.
 - **The score counts different people pleased.** A person's first catch adds one, and their second catch, a throw or a drop adds nothing.
 - **A score earns the rosette that's given above.** That the page passes it the score is only tested.
+- **Noting a score leaves the better of it and that street's record,** and lowers no other street's. A saved score that the street couldn't have given doesn't count. That the page compares with the newest saved record, even another tab's, is only tested.
 - **Each street is set to show less of the guide than the one before.** Drawing just that much is only tested.
 
-Tests can't read words from a canvas, so the ones that matter are proved too, as far as the call that letters them. These proofs assume that Stet's page runtime behaves as its model says.
+Tests can't read words from a canvas, so the ones that matter are proved too, as far as the calls of `felt.tag` and `draw_title`. Those two do the lettering, and aren't proved. These proofs assume that Stet's page runtime behaves as its model says.
 
-- The crowd picture's title has the street's name, the score and the size of the crowd. Each name tag is its sitter's, and the counts of leftover and dropped favors are the basket's.
-- A cheer says "+1" only for news of someone newly pleased. That the news matches what happened is only tested.
+- The crowd picture's title has the street's name, the score and the size of the crowd. Each sitter who is drawn has one tag, with their own name, and the counts of leftover and dropped favors are both there and are the basket's.
+- A cheer says "+1" only for news of someone newly pleased, and then gives their name. That the news matches what happened is only tested.
 
-One thing is checked as the page runs. The proof about pace needs everyone to be within 10 km of the start, and a step from or to anywhere else would panic.
+Three things are checked as the page runs, and would panic. Everyone has to be within 10 km of the start, which the proof about pace needs. A throw's aim has to be a finite number, and a score that's noted can't be more than the street's crowd.
 
 These are only tested:
 
 - A throw inherits the float's speed, its heading and swing on a bend, and its rise or fall on a bump. The tests compare landings with ones worked out by hand.
 - Spectators take a moment to react, pick a spot near their place, keep clear of each other, and go back afterward. A decoy gets a favor past a top hat.
+- The caption's advice is about the child who is aimed at. It says to dart one only if a dart that lands 0.6 m past their feet would be theirs.
 - Everyone on every street can be pleased, and one well-aimed toss for each person leaves some children out.
-- The action pauses while a throw is set, and while a dialog is open. Holding Space, a double click or an interrupted touch throws nothing, and an interrupted drag lets go of the pin.
+- The action pauses while a throw is set, and while a dialog is open. Holding Space, a double click or an interrupted touch throws nothing, and an interrupted drag lets go of the pin. Only the arrow keys repeat when they're held.
+- The page asks before "All streets" or a reload loses a ride that has throws. The ride itself isn't saved.
+- No note is played while the sound is off, and the menu's parade stands still for someone who asks for reduced motion.
 - People are drawn where they've stepped to, reaching for a favor or holding what they caught. The guide shows 100%, 70%, 55% and 40% of a flight on the four streets. The tests sample the canvas's pixels.
 - The scoreboard, the rosette, the best scores, the crowd picture and its list show what happened. Of the saved file, the tests read only its name, and that it's a PNG of the picture's width.
 
-Nothing checks how the music and the effects sound, that turning them off silences them, or that the menu's parade stands still for someone who asks for reduced motion.
+Nothing checks how the music and the effects sound.
 
 ### Where the brief was silent
 
@@ -67,8 +77,8 @@ It's all in site/src.
 | Part | Files |
 |-|-|
 | The rules, with no vars or views | `basket`, `catching`, `parade` and `medals` have most of the claims above. `street`, `flight`, `spectator` and `vector` have the motion, and `routes` has the four streets |
-| The state | `game`, with `records` and `sound` |
+| The state | `game`, with `records`, and `sound`, which plays through `speaker` |
 | The views | `app`, `menu`, `stage`, `scoreboard`, `controls`, `caption`, `picture` and `help` |
 | The drawings | `art/`, placed by `camera` and `seating` |
 
-The page uses Stet's look, icons, dialogs and shortcuts. It leaves out extra/data_table, because "Who got what" is the picture's caption: a list of names in columns, with nothing to sort, filter or select.
+The page uses Stet's look, icons, dialogs and shortcuts. It leaves out extra/data_table, because "Who got what" is the picture's caption: a list of names in columns, with nothing to sort, filter or select. It leaves out tooltips too, and has the buttons' tips in the help. Once an arc had been clicked, any key brought up its tooltip, which then stayed over the street and took an Escape.

@@ -7,8 +7,8 @@ spec fn can_take(crowd: [Spectator], basket: Basket, person: Int, point: Vector)
   0 <= person < crowd.size and basket.held_count(person) < 2 and crowd[person].can_reach(point)
 }
 
-// The person who takes a favor that's at this point. If it has come within reach of several at
-// once, the first was the one who now has the most arm to spare.
+// The person who takes a favor that's at this point. If it has come within reach of several in one
+// tick, the one who now has the most arm to spare counts as the first.
 pub fn first_hand(crowd: [Spectator], basket: Basket, point: Vector) -> Int? {
   claim (result is none)
     == every person in 0..crowd.size { not can_take(crowd, basket, person, point) }
