@@ -1,5 +1,7 @@
 // How a ride is laid out in a small window.
 import test_tabs { BoundingBox, BrowserTab, css, wait }
+import ./commentary
+import ./flight { Throw }
 import ./player { color_of, open_menu, pin, pixel_of, start_ride, street }
 import ./routes { Route }
 import ./vector { Vector }
@@ -69,4 +71,91 @@ test "on a phone, the street stays put as the caption changes and empties" {
   expect tab.has_text(words, "fell to the ground") and tab.bounding_box(street) == box
   wait(3s)
   expect tab.count(words) == 0 and tab.bounding_box(street) == box
+}
+
+// A pause on some street, with the pin at a child's feet.
+data Scene { route: Route, seconds: F64, pin: Vector, caption: Text }
+
+// Advice that follows news of a bend and a bump is longer than any other caption.
+fn find_wordiest() -> Scene {
+  var scenes = List<Scene>()
+  for route in Route.all {
+    var parade = route.parade()
+    while parade.can_throw() {
+      seconds = parade.now()
+      motion = commentary.motion(parade.street, seconds)
+      for child in parade.children() {
+        plan = Throw.landing_on(parade.crowd[child].home, parade.street, seconds, :toss)
+        if not motion.contains("bump") or plan.aim.length() > 9.0 { continue }
+        advice = commentary.advice(parade, plan) else continue
+        point = parade.street.hand_at(seconds).on_ground() + plan.aim
+        scenes.push(Scene { route, seconds, pin: point, caption: "{motion} {advice}" })
+      }
+
+      for _ in 0..30 { parade.tick() }
+    }
+  }
+
+  scenes.max_by(scene => scene.caption.size) else panic("no advice on a bump")
+}
+
+fn show_longest_caption() -> BrowserTab {
+  scene = find_wordiest()
+  tab = open_menu()
+  tab.click("Ride {scene.route.title}")
+  wait(Duration.from_ms((scene.seconds * 1000.0).round().to_int_clamped()))
+  pixel = pixel_of(tab, scene.seconds, scene.pin, route: scene.route)
+  tab.point_at(street, pixel.x, pixel.y)
+  tab.pointer_down()
+  tab.pointer_up()
+  expect tab.texts(words) == [scene.caption]
+  tab
+}
+
+// Each part of a ride is wholly in the window, and none lies on another.
+fn expect_everything_shows(tab: BrowserTab, width: Int, height: Int) {
+  parts = tab.bounding_boxes(css(".street, .caption, .ribbon, .counts div, button"))
+  expect parts.size == 15
+  for i, part in parts {
+    expect is_inside(part, BoundingBox { x: 0.0, y: 0.0, width: F64(width), height: F64(height) })
+    expect not parts[..i].any(other => other.overlaps(part))
+  }
+
+  expect_caption_clear_of_street(tab)
+  expect not tab.overflows_horizontally(css("html, .caption, .counts div, button"))
+  expect tab.bounding_box(css(".ribbon")).width >= 100.0
+  for button in tab.bounding_boxes(css(".controls button")) {
+    expect button.width >= 40.0 and button.height >= 40.0
+  }
+}
+
+test "in any small window, the longest caption and all the rest show whole beside the street" {
+  set_time_limit(120s)
+  tab = show_longest_caption()
+  for (width, height) in phones {
+    tab.resize(width, height)
+    expect_everything_shows(tab, width, height)
+    expect tab.bounding_box(street).height >= 230.0
+  }
+
+  // The layout changes at multiples of 20 pixels, so both sides of each are tried.
+  for width in List.filled_by(66, i => 320 + i / 2 * 20 + i % 2) + [1400] {
+    for height in [320, 500, 501, 900] {
+      if width > 700 and height > 500 { continue }
+      tab.resize(width, height)
+      expect_everything_shows(tab, width, height)
+    }
+  }
+}
+
+test "in a larger window, the caption lies on the street and takes no room from it" {
+  tab = start_ride()
+  for (width, height) in [(701, 501), (1280, 800)] {
+    tab.resize(width, height)
+    [above, box, below] = [css(".scoreboard"), street, css(".controls")].map(
+      part => tab.bounding_box(part)
+    ) else panic("three parts")
+    expect box.y == above.height and box.y + box.height == below.y
+    expect is_inside(tab.bounding_box(words), box)
+  }
 }
