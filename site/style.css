@@ -29,15 +29,14 @@ button:not(.primary, .ghost, .plain, [aria-pressed="true"]) {
 dialog { background: var(--cream); }
 
 .game {
-  display: flex;
-  flex-direction: column;
+  display: grid;
+  grid-template: "scoreboard" "caption" "stage" minmax(0, 1fr) "controls" / 100%;
   height: 100dvh;
 }
 
 .stage {
   position: relative;
-  flex: 1;
-  min-height: 0;
+  grid-area: stage;
   overflow: hidden;
 }
 

@@ -24,8 +24,11 @@ view Street() {
     if game.is_on_board { <Scoreboard/> }
     <div class="stage" class.paused={game.phase == :aiming}>
       <Stage/>
-      if game.is_on_board { <Caption/> } else { <Menu/> }
+      if not game.is_on_board { <Menu/> }
     </div>
-    if game.is_on_board { <Controls/> }
+    if game.is_on_board {
+      <Caption/>
+      <Controls/>
+    }
   </div>
 }

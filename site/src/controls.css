@@ -1,4 +1,5 @@
 .controls {
+  grid-area: controls;
   display: flex;
   align-items: center;
   gap: 0.6rem;
@@ -57,17 +58,29 @@ kbd {
   kbd { display: none; }
 }
 
-@media (max-width: 900px) {
+@media (max-width: 900px), (max-height: 500px) {
   .hint { display: none; }
   .arcs { margin-right: auto; }
 }
 
-@media (max-width: 700px) {
+@media (max-width: 700px), (max-height: 500px) {
   .controls {
     flex-wrap: wrap;
-    padding-inline: 0.75rem;
+    gap: 0.4rem;
+    padding: 5px 0.75rem;
+  }
+
+  button {
+    min-height: 40px;
+    padding-inline: 0.5rem;
   }
 
   .arcs { flex: 100%; }
   .arcs button, .throw { flex: 1; }
+}
+
+/* A phone on its side has one row of buttons. */
+@media (min-width: 560px) and (max-height: 500px) {
+  .arcs { flex: 3; }
+  .throw { flex: 2; }
 }

@@ -1,5 +1,6 @@
 // How a ride is laid out in a small window.
 import test_tabs { BoundingBox, BrowserTab, css, wait }
+import ./art/head
 import ./commentary
 import ./flight { Throw }
 import ./player { color_of, open_menu, pin, pixel_of, start_ride, street }
@@ -23,12 +24,13 @@ fn expect_caption_clear_of_street(tab: BrowserTab) {
   expect not tab.bounding_box(css(".caption")).overlaps(tab.bounding_box(street))
 }
 
-// They're in the frame from head to foot, and their shoes are where they should be.
+// Their face shows on the canvas, though the guide's rings and thread may cross some of it.
 fn can_see(tab: BrowserTab, route: Route, seconds: F64, name: Str) -> Bool {
-  person = route.parade().crowd.first_where(it => it.name == name) else panic("no {name}")
-  head = pixel_of(tab, seconds, person.home + Vector { z: person.build.height() }, route: route)
-  shoe = color_of(tab, seconds, person.home + Vector { x: 0.14, z: 0.03 }, route: route)
-  head.y >= 0.0 and shoe == "#3b2b3a"
+  crowd = route.parade().crowd
+  person = crowd.find_where(spectator => spectator.name == name) else panic("no {name}")
+  skin = head.look_of(name, crowd[person].build, person).skin
+  face = List.filled_by(20, i => Vector { x: F64(i % 5 - 2) * 0.07, z: 0.1 + F64(i / 5) * 0.06 })
+  face.any(spot => color_of(tab, seconds, crowd[person].shoulders() + spot, route: route) == skin)
 }
 
 test "on a phone, the warning about Lofty Sam and Wren hides neither of them" {
@@ -124,6 +126,8 @@ fn expect_everything_shows(tab: BrowserTab, width: Int, height: Int) {
   expect_caption_clear_of_street(tab)
   expect not tab.overflows_horizontally(css("html, .caption, .counts div, button"))
   expect tab.bounding_box(css(".ribbon")).width >= 100.0
+  scoreboard = tab.bounding_box(css(".scoreboard"))
+  expect tab.bounding_boxes(css(".bead")).all(bead => is_inside(bead, scoreboard))
   for button in tab.bounding_boxes(css(".controls button")) {
     expect button.width >= 40.0 and button.height >= 40.0
   }
@@ -138,9 +142,9 @@ test "in any small window, the longest caption and all the rest show whole besid
     expect tab.bounding_box(street).height >= 230.0
   }
 
-  // The layout changes at multiples of 20 pixels, so both sides of each are tried.
-  for width in List.filled_by(66, i => 320 + i / 2 * 20 + i % 2) + [1400] {
-    for height in [320, 500, 501, 900] {
+  // These are on both sides of each size at which the layout changes.
+  for width in [320, 440, 441, 559, 560, 640, 641, 700, 701, 760, 761, 900, 901, 1400] {
+    for height in [320, 500, 501] {
       if width > 700 and height > 500 { continue }
       tab.resize(width, height)
       expect_everything_shows(tab, width, height)

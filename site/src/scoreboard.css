@@ -1,4 +1,5 @@
 .scoreboard {
+  grid-area: scoreboard;
   display: flex;
   align-items: center;
   gap: 0.25rem 0.4rem;
@@ -103,4 +104,53 @@ dd {
     order: 2;
     flex: 100%;
   }
+}
+
+@media (max-width: 700px), (max-height: 500px) {
+  .scoreboard {
+    row-gap: 0;
+    padding-block: 0;
+  }
+
+  .counts {
+    gap: 0.5rem;
+    margin: 0;
+  }
+
+  dt { line-height: 1.2; }
+  dd { font-size: 1.15rem; }
+  .bead { bottom: 21px; }
+  .bead.near { top: 21px; }
+}
+
+/* A phone on its side has the whole scoreboard in one row. */
+@media (min-width: 560px) and (max-height: 500px) {
+  .scoreboard {
+    flex-wrap: nowrap;
+    column-gap: 0.25rem;
+    padding: 1px 0.25rem;
+  }
+
+  h1 {
+    flex: none;
+    font-size: 1rem;
+  }
+
+  .counts {
+    order: 0;
+    flex: none;
+  }
+
+  dt {
+    letter-spacing: 0;
+    text-transform: none;
+  }
+
+  .ribbon {
+    order: 0;
+    flex: 1;
+    margin-inline: 0.6rem;
+  }
+
+  .bead { width: 6px; }
 }
