@@ -1,0 +1,70 @@
+import test_tabs { BrowserTab, wait }
+import ./camera { Flat }
+import ./player { hex, open_menu, pixel_of, street }
+import ./routes { Route }
+
+// The pixels within a few steps of this one that are the color of a name's tag.
+fn cream_around(tab: BrowserTab, middle: Flat) -> Set<(Int, Int)> {
+  (across, down) = (middle.x.to_int_clamped(), middle.y.to_int_clamped())
+  height = tab.bounding_box(street).height.to_int_clamped()
+  var cream = Set<(Int, Int)>()
+  for x in max(across - 70, 0)..across + 70 {
+    for y in max(down - 65, 0)..min(down + 35, height) {
+      if hex(tab.color_at(street, F64(x), F64(y))) == "#fff8ea" { cream.add((x, y)) }
+    }
+  }
+
+  cream
+}
+
+// The width and height of each patch that these pixels join up into.
+fn patches(take pixels: Set<(Int, Int)>) -> List<(Int, Int)> {
+  var sizes = List<(Int, Int)>()
+  for seed in copy pixels {
+    if not pixels.swap_remove(seed) { continue }
+    var edge: List<(Int, Int)> = [seed], low = seed, high = seed
+    while edge.pop() is some((x, y)) {
+      low = (min(low.0, x), min(low.1, y))
+      high = (max(high.0, x), max(high.1, y))
+      for next in [(x - 1, y), (x + 1, y), (x, y - 1), (x, y + 1)] {
+        if pixels.swap_remove(next) { edge.push(next) }
+      }
+    }
+
+    sizes.push((high.0 - low.0 + 1, high.1 - low.1 + 1))
+  }
+
+  sizes
+}
+
+// How many tags are seen round two neighbors, during a pause. A tag is 14 pixels high, so two that
+// have run together count as one at most, and one that's cut off isn't counted.
+fn count_tags(width: Int, route: Route, time: Duration, neighbors: [Str]) -> Int {
+  tab = open_menu()
+  tab.resize(width, 360, pixel_ratio: 2.0)
+  tab.click("Ride {route.title}")
+  wait(time)
+
+  // The pin goes on the road, so that its thread crosses no name.
+  seconds = F64(time.ms()) / 1000.0
+  parade = route.parade()
+  road = pixel_of(tab, seconds, parade.street.float_at(seconds).offset(ahead: 1.0), route: route)
+  tab.point_at(street, road.x, road.y)
+  tab.pointer_down()
+  tab.pointer_up()
+  wait(250ms)
+
+  homes = parade.crowd.filter(person => neighbors.has(person.name)).map(person => person.home)
+  middle = pixel_of(tab, seconds, (homes[0] + homes[1]) / 2.0, route: route)
+  patches(cream_around(tab, middle)).count(((across, down)) => across >= 20 and 13 <= down <= 15)
+}
+
+test "on a phone, Pip and Jules each have a whole tag" with test_tabs {
+  set_time_limit(120s)
+  expect count_tags(740, :thimble_lane, 14s, ["Pip", "Jules"]) == 2
+}
+
+test "on a phone, Old Marlo and Peanut each have a whole tag" with test_tabs {
+  set_time_limit(120s)
+  expect count_tags(800, :bobbin_bend, 17500ms, ["Old Marlo", "Peanut"]) == 2
+}
