@@ -1,5 +1,4 @@
 import test_tabs { BrowserTab, wait }
-import ./camera { Flat }
 import ./player { hex, open_menu, pixel_of, street }
 import ./routes { Route }
 
@@ -67,4 +66,33 @@ test "on a phone, Pip and Jules each have a whole tag" with test_tabs {
 test "on a phone, Old Marlo and Peanut each have a whole tag" with test_tabs {
   set_time_limit(120s)
   expect count_tags(800, :bobbin_bend, 17500ms, ["Old Marlo", "Peanut"]) == 2
+}
+
+fn are_apart(a: Area, b: Area) -> Bool {
+  (a_low, a_high) = (a.center - a.size / 2.0, a.center + a.size / 2.0)
+  (b_low, b_high) = (b.center - b.size / 2.0, b.center + b.size / 2.0)
+  a_high.x <= b_low.x or b_high.x <= a_low.x or a_high.y <= b_low.y or b_high.y <= a_low.y
+}
+
+// The tags on a street that's this many pixels high, in a font whose letters are this wide.
+fn tags_on(crowd: [Spectator], height: F64, letter_width: F64) -> List<Area> {
+  size = letter_size(height / 12.6)
+  arrange(crowd, crowd.map(it => Flat { x: F64(it.name.size) * letter_width + 0.9, y: 1.5 } * size))
+}
+
+test "on a street of 230 pixels or more, each name is clear of the rest and next to its owner" {
+  crowd = Route.all[each(0..4)].parade().crowd
+  letter_width = each(0.5, 0.6, 0.7)
+  for height in 230..700 by 5 {
+    tags = tags_on(crowd, F64(height), letter_width)
+    for person, tag in tags {
+      expect tags[..person].all(other => are_apart(tag, other))
+      expect crowd.all(spectator => are_apart(tag, body_of(spectator)))
+
+      // It's straight over their head or under their feet, and no more than 25 cm away.
+      gap = tag.center - body_of(crowd[person]).center
+      expect gap.x.abs() <= tag.size.x / 2.0
+      expect gap.y.abs() - (tag.size.y + crowd[person].build.height()) / 2.0 <= 0.25
+    }
+  }
 }

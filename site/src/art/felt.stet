@@ -118,15 +118,22 @@ pub fn bunting(pen: Pen, from: Flat, to: Flat, flags: Int) {
   stroke(pen, 0.035, cream)
 }
 
+// Browsers draw very small fonts badly, so a tag is made at this size and then scaled down.
+const tag_letters = 20.0
+
+// The width and height of a tag whose letters are `size` high. It leaves the pen in the tag's font.
+pub fn measure_tag(pen: Pen, words: Str, size: F64) -> Flat {
+  pen.font = "bold {tag_letters}px system-ui, sans-serif"
+  at(pen.measure_text(words).width + 18.0, 30.0) * (size / tag_letters)
+}
+
 // Words on a rounded tag, centered on a point. `size` is the height of the letters.
 pub fn tag(pen: Pen, words: Str, center: Flat, size: F64, color: Str = ink, ground: Str = cream) {
-  // Browsers draw very small fonts badly, so the words are set large and then scaled down.
-  placed(pen, center, scale: size / 20.0, () => {
-    pen.font = "bold 20px system-ui, sans-serif"
+  placed(pen, center, scale: size / tag_letters, () => {
+    whole = measure_tag(pen, words, tag_letters)
+    box(pen, -whole / 2.0, whole.x, whole.y, ground, radius: whole.y / 2.0)
     pen.text_align = :center
     pen.text_baseline = :middle
-    width = pen.measure_text(words).width + 18.0
-    box(pen, at(-width / 2.0, -15.0), width, 30.0, ground, radius: 15.0)
     pen.fill_style = color
     pen.fill_text(words, 0, 1)
   })

@@ -2,6 +2,7 @@
 import browser
 import ../camera { Flat, flatten, tilt }
 import ../flight { Flight, Throw }
+import ../names
 import ../parade { Parade }
 import ../spectator { Spectator }
 import ./felt { Pen, at }
@@ -31,9 +32,7 @@ pub fn draw_above(pen: Pen, guide: Guide, parade: Parade, scale: F64) {
     if parade.basket.has_free_hand(person) { draw_reach(pen, spectator) }
   }
 
-  for spectator in parade.crowd {
-    draw_name(pen, spectator, parade.crowd, max(0.23, 9.5 / scale))
-  }
+  draw_names(pen, parade.crowd, names.letter_size(scale))
 
   flight = Flight(parade.street, parade.now(), guide.plan)
   pin = flatten(flight.start.on_ground() + guide.plan.aim)
@@ -53,24 +52,12 @@ fn draw_reach(pen: Pen, spectator: Spectator) {
   felt.stitch(pen, color: "rgb(59 43 58 / 0.65)", width: 0.022)
 }
 
-// A name goes under its owner's feet, unless that would put it on top of someone who is nearer.
-fn draw_name(pen: Pen, spectator: Spectator, crowd: [Spectator], size: F64) {
-  feet = flatten(spectator.position)
-  in_front = crowd.first_where(other => {
-    gap = other.position - spectator.position
-    gap.x.abs() < 1.3 and 0.0 < gap.y < 2.5
-  })
-
-  center = match in_front {
-    some(other) =>
-      feet + at((feet.x - other.position.x).sign() * 0.3, -spectator.build.height() - 0.25)
-    none => feet + at(0.0, 0.4)
-  }
-
-  if spectator.chase is none {
-    felt.tag(pen, spectator.name, center, size)
-  } else {
-    felt.tag(pen, "{spectator.name}: mine!", center, size, ground: felt.gold)
+fn draw_names(pen: Pen, crowd: [Spectator], size: F64) {
+  labels = crowd.map(it => if it.chase is none { it.name } else { "{it.name}: mine!" })
+  tags = names.arrange(crowd, labels.map(label => felt.measure_tag(pen, label, size)))
+  for person, spectator in crowd {
+    ground = if spectator.chase is none { felt.cream } else { felt.gold }
+    felt.tag(pen, labels[person], tags[person].center, size, ground: ground)
   }
 }
 
