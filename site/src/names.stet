@@ -2,6 +2,9 @@
 import ./camera { Flat, flatten }
 import ./spectator { Spectator }
 
+// How far a tag may slide along, as parts of its width.
+const slides = [0.0, -0.1, 0.1, -0.2, 0.2, -0.3, 0.3, -0.4, 0.4]
+
 // The room that something takes up on the picture.
 pub data Area { center: Flat, size: Flat }
 
@@ -35,25 +38,36 @@ pub fn arrange(crowd: [Spectator], sizes: [Flat]) -> List<Area> {
   }
 
   var tags = List<Area>()
-  for person, spectator in crowd { tags.push(place(spectator, sizes[person], crowd)) }
+  for person, spectator in crowd { tags.push(place(spectator, sizes[person], crowd, tags)) }
   tags
 }
 
-// A name goes under its owner's feet, unless that would put it on top of someone who is nearer.
-fn place(spectator: Spectator, size: Flat, crowd: [Spectator]) -> Area {
+// A name goes under its owner's feet, or over their head if someone is just in front of them. If
+// that spot is taken, it slides along or changes ends, and only as a last resort moves further out.
+fn place(spectator: Spectator, size: Flat, crowd: [Spectator], placed: [Area]) -> Area {
   feet = flatten(spectator.position)
   in_front = crowd.first_where(other => {
     gap = other.position - spectator.position
     gap.x.abs() < 1.3 and 0.0 < gap.y < 2.5
   })
 
-  offset = match in_front {
-    some(other) => Flat {
-      x: (feet.x - other.position.x).sign() * 0.3,
-      y: -spectator.build.height() - 0.25,
+  lean = in_front.map(other => (feet.x - other.position.x).sign() * 0.3) else 0.0
+  var reach = size.y / 2.0 + 0.01
+  loop {
+    under = feet + Flat { y: max(reach, 0.4) }
+    over = feet + Flat { x: lean, y: -spectator.build.height() - max(reach, 0.25) }
+    for slide in slides {
+      for spot in if in_front is none { [under, over] } else { [over, under] } {
+        tag = Area { center: spot + Flat { x: slide * size.x }, size }
+        if is_free(tag, crowd, placed) { return tag }
+      }
     }
-    none => Flat { y: 0.4 }
-  }
 
-  Area { center: feet + offset, size }
+    reach += size.y
+  }
+}
+
+fn is_free(tag: Area, crowd: [Spectator], placed: [Area]) -> Bool {
+  not placed.any(other => tag.overlaps(other))
+    and not crowd.any(spectator => tag.overlaps(body_of(spectator)))
 }

@@ -74,10 +74,14 @@ fn are_apart(a: Area, b: Area) -> Bool {
   a_high.x <= b_low.x or b_high.x <= a_low.x or a_high.y <= b_low.y or b_high.y <= a_low.y
 }
 
-// The tags on a street that's this many pixels high, in a font whose letters are this wide.
+// The tags, with their margins, on a street of this height in pixels. A letter is this wide for its
+// height.
 fn tags_on(crowd: [Spectator], height: F64, letter_width: F64) -> List<Area> {
   size = letter_size(height / 12.6)
-  arrange(crowd, crowd.map(it => Flat { x: F64(it.name.size) * letter_width + 0.9, y: 1.5 } * size))
+  arrange(
+    crowd,
+    crowd.map(it => Flat { x: F64(it.name.size) * letter_width + 1.15, y: 1.75 } * size),
+  )
 }
 
 test "on a street of 230 pixels or more, each name is clear of the rest and next to its owner" {
@@ -94,5 +98,13 @@ test "on a street of 230 pixels or more, each name is clear of the rest and next
       expect gap.x.abs() <= tag.size.x / 2.0
       expect gap.y.abs() - (tag.size.y + crowd[person].build.height()) / 2.0 <= 0.25
     }
+  }
+}
+
+test "every name finds a place, even in a huddle or on a street that's one pixel high" {
+  crowd = Route.grand_parade.parade().crowd
+  huddle = crowd.map(spectator => Spectator { ..spectator, position: crowd[0].home })
+  for tags in [tags_on(huddle, 230.0, 0.6), tags_on(crowd, 1.0, 0.6)] {
+    for person, tag in tags { expect tags[..person].all(other => are_apart(tag, other)) }
   }
 }

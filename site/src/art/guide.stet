@@ -54,7 +54,9 @@ fn draw_reach(pen: Pen, spectator: Spectator) {
 
 fn draw_names(pen: Pen, crowd: [Spectator], size: F64) {
   labels = crowd.map(it => if it.chase is none { it.name } else { "{it.name}: mine!" })
-  tags = names.arrange(crowd, labels.map(label => felt.measure_tag(pen, label, size)))
+
+  // A margin keeps neighbors' tags from looking like one.
+  tags = names.arrange(crowd, labels.map(label => felt.measure_tag(pen, label, size) + size * 0.25))
   for person, spectator in crowd {
     ground = if spectator.chase is none { felt.cream } else { felt.gold }
     felt.tag(pen, labels[person], tags[person].center, size, ground: ground)
