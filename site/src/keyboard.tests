@@ -1,6 +1,6 @@
 // What Space does, once the player has tabbed to a button or gone back to the pointer.
 import test_tabs { BrowserTab, css, role, wait }
-import ./player { counts, pin, progress, start_ride }
+import ./player { counts, pin, progress, start_ride, street }
 
 with test_tabs
 
@@ -55,4 +55,111 @@ test "Space throws after clicks, whatever keys came between" {
   tab.press("escape")
   tab.press("space")
   expect arc(tab) == "Lob" and counts(tab)[1] == "14" and not tab.is_visible(help)
+}
+
+// Paused, with one favor thrown, so that "All streets" has a question to ask.
+fn pause_after_a_throw() -> BrowserTab {
+  tab = start_ride()
+  for _ in 0..3 { tab.press("space") }
+  tab
+}
+
+// What shows once a key has been held on the button that's this many stops back from Throw.
+fn after_tabbing(take tab: BrowserTab, stops: Int, key: Str, repeats: Int) -> Text {
+  for _ in 0..stops { tab.press("shift+tab") }
+  before = counts(tab)[1]
+  tab.key_down(key)
+  for _ in 0..repeats { tab.key_repeat(key) }
+  tab.key_up(key)
+  expect counts(tab).is_empty() or counts(tab)[1] == before
+
+  screen = tab.screen()
+  tab.store(:local, "throws-from-the-float-muted", none)
+  tab.close()
+  screen
+}
+
+test "on each button that Tab reaches, a held Space or Enter does what one Enter does" {
+  set_time_limit(120s)
+  stops = each(1..8)
+  once = after_tabbing(pause_after_a_throw(), stops, "enter", 0)
+  expect after_tabbing(pause_after_a_throw(), stops, "space", 3) == once
+  expect after_tabbing(pause_after_a_throw(), stops, "enter", 3) == once
+}
+
+test "a key that's held on All streets doesn't go on to start a ride from the menu" {
+  screen = after_tabbing(start_ride(), 6, each("space", "enter"), 3)
+  expect screen.contains("Throws from the Float")
+}
+
+test "Space goes on pressing a button that was tabbed to, whatever keys came between" {
+  tab = pause_after_a_throw()
+  tab_to(tab, "Lob")
+  for key in ["space", "enter", "1", "left", "?", "escape", "space"] { tab.press(key) }
+  expect arc(tab) == "Lob" and tab.is_visible("Throw") and counts(tab)[1] == "14"
+
+  tab_to(tab, "Throw", key: "tab")
+  tab.press("space")
+  expect counts(tab)[1] == "13"
+}
+
+// From a ride or a pause, these two presses make one throw, and press no button.
+fn expect_space_throws(tab: BrowserTab) {
+  was_paused = tab.is_visible("Throw")
+  basket = counts(tab)[1].to_int() else panic("no count")
+  for _ in 0..2 { tab.press("space") }
+  expect counts(tab)[1] == "{basket - 1}" and tab.is_visible("Throw") == was_paused
+}
+
+test "a click or a tap on any button, even in a dialog, gives Space back until the next Tab" {
+  set_time_limit(120s)
+  is_touch = each(false, true)
+  tab = start_ride(has_touch: is_touch)
+  for _ in 0..3 { tab.press("space") }
+  for (tabbed, key, pressed) in [
+    ("Lob", "1", "Lob"),
+    ("Toss", "1", "Dart"),
+    ("Lob", "1", "Turn sound off"),
+    ("Lob", "1", street),
+    ("How to play", "space", "Got it"),
+    ("All streets", "space", "Stay"),
+    ("Lob", "1", "Ride on"),
+    ("Lob", "1", "Pause and aim"),
+  ] {
+    tab_to(tab, tabbed)
+    tab.press(key)
+    if is_touch { tab.tap(pressed) } else { tab.click(pressed) }
+    for later in ["2", "left", "shift+m"] { tab.press(later) }
+    expect_space_throws(tab)
+  }
+}
+
+test "however the ride goes on, Space doesn't stay with the disabled Ride on" {
+  tab = pause_after_a_throw()
+  for key in ["space", "enter", "escape"] {
+    tab_to(tab, "Ride on")
+    tab.press(key)
+    expect_space_throws(tab)
+    tab.press("space")
+  }
+}
+
+test "a Tab inside the help doesn't hand Space to a button that was only clicked" {
+  tab = pause_after_a_throw()
+  tab.click("How to play")
+  tab_to(tab, "Got it", key: "tab")
+  tab.press("space")
+  expect not tab.is_visible(help)
+  expect_space_throws(tab)
+}
+
+// When Tab brings the focus in from the browser's own bar, the page hears only the key's release.
+test "Space presses a button that Tab reached from outside the page" {
+  tab = pause_after_a_throw()
+  tab.key_down("tab")
+  tab.click("Dart")
+  tab.focus("Lob")
+  tab.key_up("tab")
+  tab.press("space")
+  expect arc(tab) == "Lob" and counts(tab)[1] == "14"
 }
