@@ -12,7 +12,11 @@ import ./stage { Stage }
 with Speaker = BrowserSpeaker {}
 
 view Page() {
-  <main class="light" on.keydown={if game.is_on_board { controls.press(event) }}>
+  <main
+    class="light"
+    on.keydown={if game.is_on_board { controls.press(event) }}
+    on.mount={controls.listen()}
+  >
     if game.phase == :picture { <Picture/> } else { <Street/> }
     if game.shows_help { <Help on.close={game.show_help(false)}/> }
     <dialog.ConfirmDialog/>

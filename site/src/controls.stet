@@ -1,4 +1,5 @@
 // The buttons under the street, and the keys that do the same.
+import browser
 import widgets/shortcuts { Command }
 import ./flight { Arc }
 import ./game
@@ -25,14 +26,61 @@ pub const commands: List<Command<Move>> = [
 
 var listener = shortcuts.Listener()
 
+// Whether Tab, and not a click, brought the focus to where it is. The browser's :focus-visible
+// won't do, since any key turns that on.
+var has_tabbed = false
+
+// These listen to the whole document, since <main> hears nothing from inside a dialog.
+pub fn listen() {
+  // A held key would go on to press a button in the dialog or on the screen that it has opened.
+  document.on_keydown(
+    event => if event.repeat and event.key is " " | "Enter" { event.prevent_default() },
+    capture: true,
+  )
+
+  // When Tab comes into the page from the browser's own bar, only its release is heard.
+  document.on_keyup(
+    event => {
+      is_switching_windows = event.ctrl_key or event.alt_key or event.meta_key
+      if event.key == "Tab" and not is_switching_windows and focused_button() is not none {
+        @has_tabbed = true
+      }
+    },
+    capture: true,
+  )
+
+  document.on_pointerdown(
+    event => if event.target?.as<Element>()?.closest("button, canvas") is not none {
+      @has_tabbed = false
+    },
+    capture: true,
+  )
+}
+
+// It's one of the ride's own, and not a dialog's.
+fn focused_button() -> HTMLElement? {
+  document.query_selector(".game button:enabled:focus")?.as<HTMLElement>()
+}
+
+action press_space() {
+  overlap if running
+
+  if @has_tabbed and focused_button() is some(button) { return await button.click() }
+
+  // A pause enables "Ride on" again, and some browsers leave the focus on it meanwhile.
+  @has_tabbed = false
+  if game.phase == :aiming { game.throw() } else { game.start_aiming() }
+}
+
 pub fn press(event: KeyEvent) {
-  // Only the arrows repeat. A held Space or Enter would aim and throw until the basket was empty.
-  if event.repeat and event.key == "Enter" { event.prevent_default() }
+  if shortcuts.keys_of(event) is some("tab" | "shift+tab") { @has_tabbed = true }
+
+  // Only the arrows repeat. A held Space would aim and throw until the basket was empty.
   move = @listener.press(event, commands) else return
   if event.repeat and move is not :nudge(_) { return }
 
   match move {
-    :aim_or_throw => if game.phase == :aiming { game.throw() } else { game.start_aiming() }
+    :aim_or_throw => press_space()
     :ride_on => game.ride_on()
     :choose(arc) => game.choose_arc(arc)
     :nudge(step) => game.nudge_aim(step)

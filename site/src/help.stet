@@ -37,6 +37,11 @@ pub view Help(on.close) {
       <li><Icon name={icons.circle_question_mark}/>" How to play"</li>
     </ul>
     <shortcuts.Sheet class="keys" commands={controls.commands}/>
+    <p>
+      "Space presses a button that you've reached by Tab, as Enter does. It goes back to pausing "
+      "and throwing once you click or tap any button, press on the street or ride on, until the "
+      "next Tab."
+    </p>
     <footer><button class="primary" on.click={on.close()}>"Got it"</button></footer>
   </dialog.Dialog>
 }

@@ -43,3 +43,11 @@ test "whatever a mouse finds out by resting on a button, the keyboard finds in t
   tab.press("?")
   for tip in tips { expect tab.has_text(role(:dialog, "How to play"), tip) }
 }
+
+test "the help says when Space presses a button, and when it goes back to throwing" {
+  tab = start_ride()
+  tab.press("?")
+  for words in ["Space presses a button that you've reached by Tab", "goes back to pausing"] {
+    expect tab.has_text(role(:dialog, "How to play"), words)
+  }
+}

@@ -129,7 +129,7 @@ test "a click or a tap on any button, even in a dialog, gives Space back until t
     tab_to(tab, tabbed)
     tab.press(key)
     if is_touch { tab.tap(pressed) } else { tab.click(pressed) }
-    for later in ["2", "left", "shift+m"] { tab.press(later) }
+    for later in ["2", "left", "shift+m", "alt+tab"] { tab.press(later) }
     expect_space_throws(tab)
   }
 }
