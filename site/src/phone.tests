@@ -101,9 +101,9 @@ fn find_wordiest() -> Scene {
   scenes.max_by(scene => scene.caption.size) else panic("no advice on a bump")
 }
 
-fn show_longest_caption() -> BrowserTab {
+fn show_longest_caption(has_touch: Bool) -> BrowserTab {
   scene = find_wordiest()
-  tab = open_menu()
+  tab = open_menu(has_touch: has_touch)
   tab.click("Ride {scene.route.title}")
   wait(Duration.from_ms((scene.seconds * 1000.0).round().to_int_clamped()))
   pixel = pixel_of(tab, scene.seconds, scene.pin, route: scene.route)
@@ -135,7 +135,9 @@ fn expect_everything_shows(tab: BrowserTab, width: Int, height: Int) {
 
 test "in any small window, the longest caption and all the rest show whole beside the street" {
   set_time_limit(120s)
-  tab = show_longest_caption()
+
+  // Stet's look makes buttons larger on a touch screen.
+  tab = show_longest_caption(has_touch: each(false, true))
   for (width, height) in phones {
     tab.resize(width, height)
     expect_everything_shows(tab, width, height)

@@ -131,6 +131,14 @@ dd {
     padding: 1px 0.25rem;
   }
 
+  /* A touch screen would make these higher than the ribbon. */
+  button {
+    width: 36px;
+    min-width: 0;
+    height: 36px;
+    min-height: 0;
+  }
+
   h1 {
     flex: none;
     font-size: 1rem;
