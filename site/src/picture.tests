@@ -1,6 +1,7 @@
 import test_tabs { BrowserTab, becomes_true, css, role, wait }
 import ./camera { Flat }
 import ./player { counts, hex, pin, start_ride, toss_to }
+import ./png { Image }
 import ./routes { Route }
 
 with test_tabs
@@ -69,9 +70,9 @@ fn color_beside(tab: BrowserTab, person: Int, offset: Flat) -> Text {
 
 // Chromium encodes a picture in real time, which the test's own clock doesn't wait for. Each look
 // at the canvas takes a little real time.
-fn wait_for_download(tab: BrowserTab) {
+fn wait_for_download(tab: BrowserTab, earlier: Int = 0) {
   for _ in 0..5000 {
-    if not tab.downloads().is_empty() { return }
+    if tab.downloads().size > earlier { return }
 
     _ = tab.color_at(css("canvas"), 1.0, 1.0)
     wait(10ms)
@@ -190,4 +191,55 @@ test "the picture's title changes with a new person pleased, and not with a repe
   expect with_repeat.has("#fff8ea") and with_repeat.has("#d6455d")
   expect title_after(["Robin", "Pip"]) == with_repeat
   expect title_after(["Robin", "Jules", "Pip"]) != with_repeat
+}
+
+// The page's picture at every 45th pixel of the file, each way.
+fn sample_page(tab: BrowserTab) -> List<(Int, Int, Text)> {
+  box = tab.bounding_box(css("canvas"))
+  height = (1800.0 * seats.size.y / seats.size.x).to_int_clamped()
+  var samples = List<(Int, Int, Text)>()
+  for y in 10..height by 45 {
+    for x in 10..1800 by 45 {
+      (across, down) = ((F64(x) + 0.5) / 1800.0, (F64(y) + 0.5) / F64(height))
+      samples.push((x, y, hex(tab.color_at(css("canvas"), across * box.width, down * box.height))))
+    }
+  }
+
+  samples
+}
+
+fn save(tab: BrowserTab) -> Image {
+  earlier = tab.downloads().size
+  tab.click("Save the picture")
+  wait_for_download(tab, earlier: earlier)
+  png.decode(tab.downloads()[earlier].body)
+}
+
+// The file has to match the page, and the page has to be left as it was.
+fn save_and_compare(tab: BrowserTab) -> Image {
+  before = sample_page(tab)
+  file = save(tab)
+  expect before.all(((x, y, color)) => file.color_at(x, y) == color)
+  expect sample_page(tab) == before
+  file
+}
+
+fn pixel_in_file(meters: F64) -> Int { (meters * 1800.0 / seats.size.x).to_int_clamped() }
+
+test "the saved file is the crowd picture of the ride that has just ended" {
+  set_time_limit(120s)
+  tab = start_steady_ride()
+  wait(32s)
+  first = save_and_compare(tab)
+
+  tab.click("Ride again")
+  wait(5s)
+  toss_to(tab, 5.0, "Robin")
+  wait(27s)
+  second = save_and_compare(tab)
+
+  // There's sky beside Robin in the first, and the red heart in the second.
+  robin = seats.seats.first_where(seat => seat.person == 0) else panic("no seat")
+  (x, y) = (pixel_in_file(robin.feet.x - 0.56), pixel_in_file(robin.feet.y - 1.62))
+  expect first.color_at(x, y) == "#cfe8ea" and second.color_at(x, y) == "#e8384f"
 }
