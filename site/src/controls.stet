@@ -39,15 +39,12 @@ pub fn listen() {
   )
 
   // When Tab comes into the page from the browser's own bar, only its release is heard.
-  document.on_keyup(
-    event => {
-      is_switching_windows = event.ctrl_key or event.alt_key or event.meta_key
-      if event.key == "Tab" and not is_switching_windows and focused_button() is not none {
-        @has_tabbed = true
-      }
-    },
-    capture: true,
-  )
+  document.on_keyup(event => {
+    is_switching_windows = event.ctrl_key or event.alt_key or event.meta_key
+    if event.key == "Tab" and not is_switching_windows and focused_button() is not none {
+      @has_tabbed = true
+    }
+  }, capture: true)
 
   document.on_pointerdown(
     event => if event.target?.as<Element>()?.closest("button, canvas") is not none {

@@ -243,3 +243,52 @@ test "the saved file is the crowd picture of the ride that has just ended" {
   (x, y) = (pixel_in_file(robin.feet.x - 0.56), pixel_in_file(robin.feet.y - 1.62))
   expect first.color_at(x, y) == "#cfe8ea" and second.color_at(x, y) == "#e8384f"
 }
+
+// What's seen on a tag: the bare room at each end, in heights of a letter, and how many separate
+// marks each word has.
+data Lettering { margins: List<F64>, words: List<Int> }
+
+fn read_tag(file: Image, center: Flat, size: F64, reach: F64, ground: Str) -> Lettering {
+  (left, right) = (pixel_in_file(center.x - reach), pixel_in_file(center.x + reach))
+  (top, bottom) = (pixel_in_file(center.y - size / 2.0), pixel_in_file(center.y + size / 2.0))
+  columns = List.filled_by(right - left, i => left + i)
+  bare = columns.filter(x => file.color_at(x, pixel_in_file(center.y)) == ground)
+  inked = columns.filter(x => any y in top..bottom { file.color_at(x, y) == "#3b2b3a" })
+  expect not bare.is_empty() and not inked.is_empty()
+
+  letter = F64(bottom - top)
+  var words: List<Int> = [1]
+  for i in 1..inked.size {
+    gap = inked[i] - inked[i - 1] - 1
+    if F64(gap) > 0.3 * letter { words.push(1) } else if gap > 0 { words[words.size - 1] += 1 }
+  }
+
+  margins = [inked[0] - bare[0], bare[bare.size - 1] - inked[inked.size - 1]]
+  Lettering { margins: margins.map(margin => F64(margin) / letter), words }
+}
+
+// A tag is cut to fit its words, so missing letters leave bare room. In case it was cut short as
+// well, the words are counted, and so are the letters of the last one. That takes a font in which
+// they don't touch, such as DejaVu Sans.
+fn expect_lettered(seen: Lettering, text: Str) {
+  words = text.words().list()
+  expect seen.margins.all(margin => 0.3 < margin < 0.65)
+  expect seen.words.size == words.size and seen.words.last() == words.last()?.size
+}
+
+test "the picture letters every name and both counts to their last characters" {
+  set_time_limit(120s)
+  tab = start_steady_ride()
+  wait(32s)
+  file = save(tab)
+  for (text, rise) in [("In the basket: 15", 1.7), ("Dropped: 0", 0.85)] {
+    center = Flat { x: 3.7, y: seats.size.y - rise }
+    expect_lettered(read_tag(file, center, 0.22, 1.3, "#fff8ea"), text)
+  }
+
+  crowd = Route.thimble_lane.parade().crowd
+  for seat in seats.seats {
+    seen = read_tag(file, seat.feet + Flat { y: 0.25 }, 0.19, 0.9, "#d8c3a2")
+    expect_lettered(seen, crowd[seat.person].name)
+  }
+}
