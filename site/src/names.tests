@@ -1,6 +1,7 @@
 import test_tabs { BrowserTab, wait }
 import ./player { hex, open_menu, pixel_of, street }
 import ./routes { Route }
+import ./vector { Vector }
 
 // The pixels within a few steps of this one that are the color of a name's tag.
 fn cream_around(tab: BrowserTab, middle: Flat) -> Set<(Int, Int)> {
@@ -66,6 +67,14 @@ test "on a phone, Pip and Jules each have a whole tag" with test_tabs {
 test "on a phone, Old Marlo and Peanut each have a whole tag" with test_tabs {
   set_time_limit(120s)
   expect count_tags(800, :bobbin_bend, 17500ms, ["Old Marlo", "Peanut"]) == 2
+}
+
+test "a person takes up the room from their feet to the top of their hat" {
+  body = body_of(Spectator("Sam", :tall, Vector { x: 3.0, y: 5.0 }))
+
+  // Five meters toward the viewer are 3.4 down the picture, and Sam is 2.52 m high.
+  expect (body.center - Flat { x: 3.0, y: 3.4 - 1.26 }).length() < 1e-9
+  expect (body.size - Flat { x: 0.52, y: 2.52 }).length() < 1e-9
 }
 
 fn are_apart(a: Area, b: Area) -> Bool {
