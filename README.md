@@ -9,12 +9,6 @@ It's a web page, written in Stet and drawn on a 2D canvas. Stet's pages are expe
     stet prove
     stet release        # writes the site to site/dist
 
-## Questions for the owner
-
-1. **Is 1/120 s fine enough for "the first free hand"?** Hands are compared only at each tick. In 26,659 random throws, 3 went to someone who came within reach second in that tick, and 6 brushed a hand between ticks, by under a millimeter, and weren't taken there. The alternative is to work out the instant at which each hand is reached, and to restate the proof for that.
-2. **Should Space press a button that someone has tabbed to?** During a ride it always pauses or throws, so Space on "Ride on" spends a favor, and only Enter presses the button. The alternative is that Space stops throwing whenever another button has the focus.
-3. **May the caption cover people?** On a phone that's held sideways, it can hide someone on the far sidewalk at a bend. The alternative is a strip of its own, which would make the street smaller.
-
 ## How to play
 
 1. **Press on the street** (or Space) to pause. Drag the blue pin (or use the arrow keys) to where you'd throw if the float were standing still.
@@ -25,12 +19,14 @@ To get past a top hat, lob a decoy a few steps to one side, pause again once the
 
 Pleasing half the street earns a bronze rosette, three quarters silver, and everyone gold. The browser keeps your best score on each street. During a ride, M turns the sound off, and ? shows the help.
 
+Space presses a button that you've reached by Tab or Shift+Tab, as Enter does. It goes back to pausing and throwing once you click or tap any button, press on the street or ride on, until the next Tab.
+
 ## The rules
 
 These are proved, for any street and any throws:
 
 - **Nobody holds more than two favors.**
-- **A favor goes to the first free hand that can reach it.** Time moves in ticks of 1/120 s. After each tick, a favor that was in the air is with someone who can reach it, or else no free hand can reach it. Nobody whose hand is still free had more arm to spare than the catcher. Working out where the favor is, and how much arm someone has to spare, is only tested.
+- **A favor goes to the first free hand that can reach it.** Time moves in ticks of 1/120 s, which the owner has judged fine enough. Hands are compared only at each tick, so one that comes within reach second in a tick can win, and a graze between two ticks is missed. After each tick, a favor that was in the air is with someone who can reach it, or else no free hand can reach it. Nobody whose hand is still free had more arm to spare than the catcher. Working out where the favor is, and how much arm someone has to spare, is only tested.
 - **Nothing changes a flight once it's thrown,** nor the street, nor anyone's build or place. A throw moves nobody and takes no time.
 - **People in deck chairs never move, and nobody outruns their pace,** even when they're jostled. That's 1.6 m/s for a child, 2 for a grown-up, 2.8 for a top hat and 1.9 on stilts, with 0.02 mm a tick allowed for rounding. That they do get up to that pace is only tested.
 - **Someone who goes for a favor keeps to it, and to the spot that they picked, until it comes down** or they have enough. Enough is two for a top hat, on stilts or not, and one for everyone else. Anyone who wants more and isn't chasing goes for a favor if they judge one to be worth it. That judgment is only tested.
@@ -40,8 +36,9 @@ These are proved, for any street and any throws:
 - **A score earns the rosette that's given above.** That the page passes it the score is only tested.
 - **Noting a score leaves the better of it and that street's record,** and lowers no other street's. A saved score that the street couldn't have given doesn't count. That the page compares with the newest saved record, even another tab's, is only tested.
 - **Each street is set to show less of the guide than the one before.** Drawing just that much is only tested.
+- **Every name gets a place on the street that's clear of the other names and of everyone's head and trunk,** wherever people stand. Working out the room that a name or a person takes up, and drawing the names in those places, are only tested. So is that the search for a place ends.
 
-Tests can't read words from a canvas, so the ones that matter are proved too, as far as the calls of `felt.tag` and `draw_title`. Those two do the lettering, and aren't proved. These proofs assume that Stet's page runtime behaves as its model says.
+Tests can't read words from a canvas, so the ones that matter are proved too, as far as the calls of `felt.tag` and `draw_title`. Those two do the lettering, and aren't proved. A test measures the tags in a saved picture, to see that each is lettered to its last character. These proofs assume that Stet's page runtime behaves as its model says.
 
 - The crowd picture's title has the street's name, the score and the size of the crowd. Each sitter who is drawn has one tag, with their own name, and the counts of leftover and dropped favors are both there and are the basket's.
 - A cheer says "+1" only for news of someone newly pleased, and then gives their name. That the news matches what happened is only tested.
@@ -55,10 +52,14 @@ These are only tested:
 - The caption's advice is about the child who is aimed at. It says to dart one only if a dart that lands 0.6 m past their feet would be theirs.
 - Everyone on every street can be pleased, and one well-aimed toss for each person leaves some children out.
 - The action pauses while a throw is set, and while a dialog is open. Holding Space, a double click or an interrupted touch throws nothing, and an interrupted drag lets go of the pin. Only the arrow keys repeat when they're held.
+- Space on a button that was tabbed to presses it once, however long it's held, and spends no favor unless that button is Throw. A Tab inside a dialog doesn't count, and nor does one with Alt, Ctrl or ⌘.
+- In a window that's at most 500 pixels high or 700 wide, the caption has a strip of its own and hides none of the street, which stays put as the words change. In a larger one it lies on the street.
+- At 667 by 375, 740 by 360, 800 by 360 and 360 by 640, with or without a touch screen, the street is at least 230 pixels high. The longest caption, the counts, the ribbon and every button show whole, and the five buttons for throwing are at least 40 pixels each way.
+- While people stand in their own places on a street that's at least that high, each name is just over its owner's head or under their feet. The edge of the view can still cut a name off, as it can a person.
 - The page asks before "All streets" or a reload loses a ride that has throws. The ride itself isn't saved.
 - No note is played while the sound is off, and the menu's parade stands still for someone who asks for reduced motion.
 - People are drawn where they've stepped to, reaching for a favor or holding what they caught. The guide shows 100%, 70%, 55% and 40% of a flight on the four streets. The tests sample the canvas's pixels.
-- The scoreboard, the rosette, the best scores, the crowd picture and its list show what happened. Of the saved file, the tests read only its name, and that it's a PNG of the picture's width.
+- The scoreboard, the rosette, the best scores, the crowd picture and its list show what happened. The saved file is that picture, and saving leaves the page's own as it was.
 
 Nothing checks how the music and the effects sound.
 
@@ -79,6 +80,6 @@ It's all in site/src.
 | The rules, with no vars or views | `basket`, `catching`, `parade` and `medals` have most of the claims above. `street`, `flight`, `spectator` and `vector` have the motion, and `routes` has the four streets |
 | The state | `game`, with `records`, and `sound`, which plays through `speaker` |
 | The views | `app`, `menu`, `stage`, `scoreboard`, `controls`, `caption`, `picture` and `help` |
-| The drawings | `art/`, placed by `camera` and `seating` |
+| The drawings | `art/`, placed by `camera`, `seating` and `names` |
 
 The page uses Stet's look, icons, dialogs and shortcuts. It leaves out extra/data_table, because "Who got what" is the picture's caption: a list of names in columns, with nothing to sort, filter or select. It leaves out tooltips too, and has the buttons' tips in the help. Once an arc had been clicked, any key brought up its tooltip, which then stayed over the street and took an Escape.
