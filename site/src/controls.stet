@@ -41,9 +41,7 @@ pub fn listen() {
   // When Tab comes into the page from the browser's own bar, only its release is heard.
   document.on_keyup(event => {
     is_switching_windows = event.ctrl_key or event.alt_key or event.meta_key
-    if event.key == "Tab" and not is_switching_windows and focused_button() is not none {
-      @has_tabbed = true
-    }
+    if event.key == "Tab" and not is_switching_windows and is_on_a_button() { @has_tabbed = true }
   }, capture: true)
 
   document.on_pointerdown(
@@ -55,14 +53,12 @@ pub fn listen() {
 }
 
 // It's one of the ride's own, and not a dialog's.
-fn focused_button() -> HTMLElement? {
-  document.query_selector(".game button:enabled:focus")?.as<HTMLElement>()
-}
+const focused_button = ".game button:enabled:focus"
 
-action press_space() {
-  overlap if running
+fn is_on_a_button() -> Bool { document.query_selector(focused_button) is not none }
 
-  if @has_tabbed and focused_button() is some(button) { return await button.click() }
+fn press_space() {
+  if @has_tabbed and is_on_a_button() { return Window.click_match(focused_button, 0) }
 
   // A pause enables "Ride on" again, and some browsers leave the focus on it meanwhile.
   @has_tabbed = false
