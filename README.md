@@ -1,6 +1,6 @@
 # Throws from the Float
 
-A seamstress rides a parade float with one basket of handmade favors and a whole street to please. Every throw inherits the float's motion, and the tall people in top hats catch everything meant for children. There are four streets, and each ends with a crowd picture that you can save.
+A seamstress rides a parade float with one basket of handmade favors and a whole street to please. Every throw inherits the float's motion, and the tall people in top hats catch everything meant for children. There are four named streets and 999 numbered ones, and each ends with a crowd picture that you can save.
 
 It's a web page, written in Stet and drawn on a 2D canvas. Stet's pages are experimental, and this one has been tried only in Chromium.
 
@@ -21,6 +21,30 @@ Pleasing half the street earns a bronze rosette, three quarters silver, and ever
 
 Space presses a button that you've reached by Tab or Shift+Tab, as Enter does. It goes back to pausing and throwing once you click or tap any button, press on the street or ride on, until the next Tab.
 
+### Numbered streets
+
+Type a number from 1 to 999 on the menu's fifth card, and press Ride (Enter). Spaces round it and leading zeros are ignored, and anything else but digits is refused. The field starts at the lowest number without a gold, or else at 1. Grand Parade leads on to Street 1, and each number to the next, as far as 999.
+
+A number is always the same street, on any device and any visit, so friends can compare scores. No two numbers share a road or a crowd, and each keeps its own best score.
+
+| Numbers | People | Spare favors | m/s | Guide | Guarded children | Bumps | Stilts |
+|-|-|-|-|-|-|-|-|
+| 1–99 | 12–16 | 3 | 2.0 | 100% | 2+ | none | none |
+| 100–499 | 17–22 | 2 | 2.5 | 55% | 3+ | 4+ | any |
+| 500–999 | 23–29 | 1 | 3.0 | 40% | 5+ | 6+ | 1+ |
+
+A guarded child stands further back than a top hat, within 2 m. Each street lasts 25 to 45 seconds, bends both ways, uses both sidewalks and has a deck chair. No name repeats on it, and nobody is hidden behind someone taller.
+
+### Show me how
+
+Every ending has "Show me how". The seamstress rides that street by herself, the same way every time, and pleases everyone with at least one decoy. Her throws are ones that you could have made, at least a quarter second of riding apart. Before each she stops for 1.5 seconds to show her pin, arc and guide, and the caption says what it's for, which always comes true.
+
+**Hold** (Space) and the help both hold her ride, and nothing moves her pin or throws for her. When she finishes, or you **Stop watching** (Escape), you're back at your own ending. "All streets" leaves without asking. Watching never changes your best scores or your picture.
+
+### The crowd picture
+
+Press the picture, or Enter on it, to enlarge it and scroll around, with letters at least 10 pixels high. "Close" or Escape returns. The saved file is the same either way.
+
 ## The rules
 
 These are proved, for any street and any throws:
@@ -35,7 +59,7 @@ These are proved, for any street and any throws:
 - **The score counts different people pleased.** A person's first catch adds one, and their second catch, a throw or a drop adds nothing.
 - **A score earns the rosette that's given above.** That the page passes it the score is only tested.
 - **Noting a score leaves the better of it and that street's record,** and lowers no other street's. A saved score that the street couldn't have given doesn't count. That the page compares with the newest saved record, even another tab's, is only tested.
-- **Each street is set to show less of the guide than the one before.** Drawing just that much is only tested.
+- **Each named street is set to show less of the guide than the one before.** Drawing just that much is only tested.
 - **Every name gets a place on the street that's clear of the other names and of everyone's head and trunk,** wherever people stand. Working out the room that a name or a person takes up, and drawing the names in those places, are only tested. So is that the search for a place ends.
 
 Tests can't read words from a canvas, so the ones that matter are proved too, as far as the calls of `felt.tag` and `draw_title`. Those two do the lettering, and aren't proved. A test measures the tags in a saved picture, to see that each is lettered to its last character. These proofs assume that Stet's page runtime behaves as its model says.
