@@ -4,6 +4,8 @@
 // `below`, `sample` and `shuffle` are used, which Stet keeps the same from release to release.
 import random { Rng }
 import unicode
+import ./crowds
+import ./routes { Place }
 import ./street { Street, Stretch }
 
 pub const last = 999
@@ -40,6 +42,11 @@ pub fn crowd_size(number: Number) -> Size {
   level = level_of(number)
   var rng = dice(number, :size)
   roll(edit rng, level.fewest, level.most)
+}
+
+pub fn places(number: Number) -> List<Place> {
+  var rng = dice(number, :crowd)
+  crowds.gather(edit rng, road(number), level_of(number), crowd_size(number))
 }
 
 pub fn road(number: Number) -> Street {

@@ -24,11 +24,7 @@ pub fn Route.crowd_size(self) -> Size { @places().size }
 
 pub fn Route.parade(self) -> Parade {
   street = @street()
-  crowd = @places().map(place => {
-    Spectator(place.name, place.build, street.pose_at(place.along).offset(right: place.side))
-  })
-
-  Parade(street, crowd, @favors)
+  Parade(street, @places().map(place => place.spectator(street)), @favors)
 }
 
 fn straight(length: F64) -> Stretch { Stretch { length } }
@@ -70,6 +66,10 @@ fn Route.street(self) -> Street {
 
 // `along` is measured from the start of the street, and `side` from its middle, toward the viewer.
 pub data Place { name: Text, build: Build, along: F64, side: F64 }
+
+pub fn Place.spectator(self, street: Street) -> Spectator {
+  Spectator(@name, @build, street.pose_at(@along).offset(right: @side))
+}
 
 fn place(name: Str, build: Build, along: F64, side: F64) -> Place {
   Place { name, build, along, side }
