@@ -1,4 +1,5 @@
 import ./flight { Arc }
+import ./helpers { all_routes }
 import ./routes { Route }
 import ./spectator { Build }
 import ./street { Stretch }
@@ -23,7 +24,7 @@ test "the float's motion is described on a straight, a bend and both sides of a 
 }
 
 test "there's no talk of decoys for a child who stands alone" {
-  parade = Route.thimble_lane.parade()
+  parade = Route.named(:thimble_lane).parade()
   pip = parade.crowd.first_where(spectator => spectator.name == "Pip") else panic("no Pip")
   var later = parade
   for _ in 0..840 { later.tick() }
@@ -49,7 +50,7 @@ fn throw_past(parade: Parade, name: Str, beyond: F64, arc: Arc) -> Throw {
 }
 
 test "a throw at Bean gets advice about Bean, though Otter is near too" {
-  parade = approaching(:bobbin_bend, "Bean")
+  parade = approaching(:named(:bobbin_bend), "Bean")
   expect advice(parade, throw_past(parade, "Bean", 0.0, :toss))
     == "Tall Quinn will grab what's meant for Bean. Lob a decoy a few steps to one side first."
 }
@@ -66,9 +67,8 @@ fn names_of(route: Route, build: Build) -> List<Text> {
   route.places().filter(place => place.build == build).map(place => place.name)
 }
 
-test "a toss that a top hat would take gets a warning, about the child it's meant for" (
-  route: Route,
-) {
+test "a toss that a top hat would take gets a warning, about the child it's meant for" {
+  route = each(all_routes)
   children = names_of(route, :child)
   top_hats = names_of(route, :tall) + names_of(route, :stilts)
   for child in children {
@@ -85,7 +85,7 @@ test "a toss that a top hat would take gets a warning, about the child it's mean
 }
 
 test "a top hat who is after the child's own favor hasn't gone for a decoy" {
-  var parade = approaching(:thimble_lane, "Wren")
+  var parade = approaching(:named(:thimble_lane), "Wren")
   expect parade.throw(throw_past(parade, "Wren", 0.4, :toss))
   for _ in 0..40 { parade.tick() }
 
@@ -96,7 +96,7 @@ test "a top hat who is after the child's own favor hasn't gone for a decoy" {
 }
 
 test "of Finch's two top hats, the warning names the one who is now in the way" {
-  var parade = approaching(:grand_parade, "Finch")
+  var parade = approaching(:named(:grand_parade), "Finch")
   aside = parade.street.pose_at(45.5).offset(right: 4.5)
   expect parade.throw(Throw.landing_on(aside, parade.street, parade.now(), :lob))
   for _ in 0..160 { parade.tick() }

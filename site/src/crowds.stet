@@ -28,7 +28,7 @@ type Party =
 // Each member's distance along the street from the first, and from its middle, in decimeters.
 table members(party: Party) -> List<(Build, Int, Int)> {
   :hat_and_child    => [(:tall, 0, 39), (:child, 10, 51)]
-  :hat_and_twins    => [(:child, 0, 51), (:tall, 10, 39), (:child, 20, 51)]
+  :hat_and_twins    => [(:child, 0, 51), (:tall, 11, 39), (:child, 22, 51)]
   :hat_and_family   => [(:tall, 0, 39), (:child, 10, 51), (:grown, 34, 42)]
   :hat_and_chair    => [(:seated, 0, 50), (:tall, 16, 39), (:child, 26, 51)]
   :stilts_and_child => [(:stilts, 0, 40), (:child, 10, 51)]
@@ -156,8 +156,14 @@ fn stand(edit rng: Rng, party: Party, start: Int, is_near: Bool) -> List<Place> 
 // A bend squeezes a party or stretches it, and can turn it so that one is straight behind another.
 fn stands_well(places: [Place], street: Street, level: Level) -> Bool {
   crowd = places.map(place => place.spectator(street))
-  guarded = crowd.count(child => crowd.any(other => is_guarding(other, child)))
+  guarded = crowd.count(child => crowd.any(hat => is_guarding(hat, child)))
+
+  // A top hat who is passed first gets a favor first, and that can be a decoy by accident. So that
+  // aim alone won't do, some children come before theirs.
+  early =
+    crowd.count(child => crowd.any(hat => is_guarding(hat, child) and child.home.x < hat.home.x))
   guarded >= level.guarded
+    and early >= 2
     and crowd.all(one => crowd.all(other => one.home == other.home or not is_in_way(other, one)))
 }
 
@@ -174,16 +180,16 @@ fn is_in_way(front: Spectator, behind: Spectator) -> Bool {
 
 // None is longer than those on the named streets, for which the caption's strip was sized.
 const children: List<Text> = [
-  "Ace", "Acorn", "Ash", "Bean", "Bee", "Berry", "Bo", "Briar", "Bud", "Button", "Chip", "Clover",
+  "Ace", "Acorn", "Ash", "Bean", "Bee", "Berry", "Briar", "Bud", "Button", "Chip", "Clover",
   "Coco", "Dot", "Fern", "Fig", "Finch", "Flick", "Gigi", "Ivy", "Jet", "Juno", "Kit", "Koko",
-  "Lark", "Lumi", "Midge", "Minnow", "Mo", "Moss", "Ned", "Nico", "Olly", "Otter", "Peanut",
+  "Lark", "Lumi", "Midge", "Minnow", "Moss", "Ned", "Nico", "Olly", "Otter", "Peanut",
   "Pepper", "Pickle", "Pip", "Plum", "Poppet", "Posy", "Scout", "Sol", "Sprout", "Sunny", "Tam",
   "Teddy", "Tibby", "Wren", "Zed", "Ziggy", "Zuzu",
 ]
 
 const grown_ups: List<Text> = [
   "Alex", "Amal", "Ari", "Blair", "Cam", "Casey", "Chris", "Dara", "Devi", "Drew", "Eden", "Eli",
-  "Fen", "Gale", "Hal", "Imani", "Indy", "Jess", "Jo", "Jude", "Jules", "Kai", "Kerry", "Kim",
+  "Fen", "Gale", "Hal", "Imani", "Indy", "Jess", "Jude", "Jules", "Kai", "Kerry", "Kim",
   "Lee", "Lou", "Marlo", "Max", "Mika", "Noor", "Nuri", "Ola", "Pat", "Quinn", "Remy", "Ren", "Rio",
   "Robin", "Sam", "Sasha", "Shay", "Sky", "Toni", "Uma", "Val", "Wyn", "Yuki", "Zan",
 ]

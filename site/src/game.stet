@@ -12,7 +12,7 @@ import ./vector { Vector }
 // Once the basket is empty, the rest of the street goes by this many times faster.
 const hurry = 8.0
 
-const demo_route = Route.grand_parade
+const demo_route = Route.named(:grand_parade)
 
 // The parade behind the menu starts where the crowd does.
 const demo_start_seconds = 2.5

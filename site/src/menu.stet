@@ -1,6 +1,7 @@
 // The first screen, which lies over a parade that plays itself.
 import ./game
 import ./medals
+import ./named { Named }
 import ./records
 import ./rosette { Rosette }
 import ./routes { Route }
@@ -16,31 +17,32 @@ pub view Menu() {
       <button class="small" on.click={game.show_help(true)}>"How to play"</button>
     </header>
     <nav aria-label="Streets">
-      for route in Route.all { <StreetCard route={route}/> }
+      for named in Named.all { <StreetCard named={named}/> }
     </nav>
   </div>
 }
 
-view StreetCard(route: Route) {
-  live best = records.best(route)
-  live is_suggested =
-    route == (Route.all.first_where(other => records.best(other) is none) else :thimble_lane)
+view StreetCard(named: Named) {
+  route = Route.named(named)
+  live best = records.best(:named(named))
+  live is_suggested = named
+    == (Named.all.first_where(other => records.best(:named(other)) is none) else :thimble_lane)
 
   <button
     class="plain street-card"
     class.suggested={@is_suggested}
-    aria-label="Ride {route.title}"
+    aria-label="Ride {named.title}"
     autofocus={@is_suggested}
     on.click={game.start(route)}
   >
     <span class="words">
-      <strong>{route.title}</strong>
-      <span class="blurb">{route.blurb}</span>
+      <strong>{named.title}</strong>
+      <span class="blurb">{named.blurb}</span>
       <small>
         if @best is some(score) {
           "Best: {score} of {route.crowd_size()}"
         } else {
-          "{route.crowd_size()} people, {route.favors} favors"
+          "{route.crowd_size()} people, {route.favors()} favors"
         }
       </small>
     </span>

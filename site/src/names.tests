@@ -1,4 +1,5 @@
 import test_tabs { BrowserTab, wait }
+import ./helpers { all_routes }
 import ./player { hex, open_menu, pixel_of, street }
 import ./routes { Route }
 import ./vector { Vector }
@@ -42,7 +43,7 @@ fn patches(take pixels: Set<(Int, Int)>) -> List<(Int, Int)> {
 fn count_tags(width: Int, route: Route, time: Duration, neighbors: [Str]) -> Int {
   tab = open_menu()
   tab.resize(width, 360, pixel_ratio: 2.0)
-  tab.click("Ride {route.title}")
+  tab.click("Ride {route.title()}")
   wait(time)
 
   // The pin goes on the road, so that its thread crosses no name.
@@ -61,12 +62,12 @@ fn count_tags(width: Int, route: Route, time: Duration, neighbors: [Str]) -> Int
 
 test "on a phone, Pip and Jules each have a whole tag" with test_tabs {
   set_time_limit(120s)
-  expect count_tags(740, :thimble_lane, 14s, ["Pip", "Jules"]) == 2
+  expect count_tags(740, :named(:thimble_lane), 14s, ["Pip", "Jules"]) == 2
 }
 
 test "on a phone, Old Marlo and Peanut each have a whole tag" with test_tabs {
   set_time_limit(120s)
-  expect count_tags(800, :bobbin_bend, 17500ms, ["Old Marlo", "Peanut"]) == 2
+  expect count_tags(800, :named(:bobbin_bend), 17500ms, ["Old Marlo", "Peanut"]) == 2
 }
 
 test "a person takes up the room from their feet to the top of their hat" {
@@ -94,7 +95,7 @@ fn tags_on(crowd: [Spectator], height: F64, letter_width: F64) -> List<Area> {
 }
 
 test "on a street of 230 pixels or more, each name is clear of the rest and next to its owner" {
-  crowd = Route.all[each(0..4)].parade().crowd
+  crowd = each(all_routes).parade().crowd
   letter_width = each(0.5, 0.6, 0.7)
   for height in 230..700 by 5 {
     tags = tags_on(crowd, F64(height), letter_width)
@@ -111,7 +112,7 @@ test "on a street of 230 pixels or more, each name is clear of the rest and next
 }
 
 test "every name finds a place, even in a huddle or on a street that's one pixel high" {
-  crowd = Route.grand_parade.parade().crowd
+  crowd = Route.named(:grand_parade).parade().crowd
   huddle = crowd.map(spectator => Spectator { ..spectator, position: crowd[0].home })
   for tags in [tags_on(huddle, 230.0, 0.6), tags_on(crowd, 1.0, 0.6)] {
     for person, tag in tags { expect tags[..person].all(other => are_apart(tag, other)) }

@@ -3,6 +3,7 @@ import test_tabs { BoundingBox, BrowserTab, css, wait }
 import ./art/head
 import ./commentary
 import ./flight { Throw }
+import ./helpers { named_routes }
 import ./player { color_of, open_menu, pin, pixel_of, start_ride, street }
 import ./routes { Route }
 import ./vector { Vector }
@@ -44,7 +45,7 @@ test "on a phone, the warning about Lofty Sam and Wren hides neither of them" {
     expect tab.texts(words)[0].ends_with("Lob a decoy a few steps to one side first.")
     expect_caption_clear_of_street(tab)
     expect tab.bounding_box(street).height >= 230.0
-    for name in ["Lofty Sam", "Wren"] { expect can_see(tab, :thimble_lane, 14.0, name) }
+    for name in ["Lofty Sam", "Wren"] { expect can_see(tab, :named(:thimble_lane), 14.0, name) }
   }
 }
 
@@ -57,7 +58,7 @@ test "on a phone, the caption is clear of Yuki at Bobbin Bend" {
   tab.press("space")
   wait(250ms)
   expect_caption_clear_of_street(tab)
-  expect can_see(tab, :bobbin_bend, 26.5, "Yuki")
+  expect can_see(tab, :named(:bobbin_bend), 26.5, "Yuki")
 }
 
 test "on a phone, the street stays put as the caption changes and empties" {
@@ -81,7 +82,7 @@ data Scene { route: Route, seconds: F64, pin: Vector, caption: Text }
 // Advice that follows news of a bend and a bump is longer than any other caption.
 fn find_wordiest() -> Scene {
   var scenes = List<Scene>()
-  for route in Route.all {
+  for route in named_routes {
     var parade = route.parade()
     while parade.can_throw() {
       seconds = parade.now()
@@ -104,7 +105,7 @@ fn find_wordiest() -> Scene {
 fn show_longest_caption(has_touch: Bool) -> BrowserTab {
   scene = find_wordiest()
   tab = open_menu(has_touch: has_touch)
-  tab.click("Ride {scene.route.title}")
+  tab.click("Ride {scene.route.title()}")
   wait(Duration.from_ms((scene.seconds * 1000.0).round().to_int_clamped()))
   pixel = pixel_of(tab, scene.seconds, scene.pin, route: scene.route)
   tab.point_at(street, pixel.x, pixel.y)

@@ -38,7 +38,7 @@ fn holding(basket: Basket, person: Int) -> Text {
 }
 
 view Portrait() {
-  claim before portrait.draw(title: title) { title == game.route.title }
+  claim before portrait.draw(title: title) { title == game.route.title() }
 
   live seats = seating.arrange(game.parade.crowd)
 
@@ -50,7 +50,7 @@ view Portrait() {
     aria-label="The crowd picture"
     on.mount={
       pen = element.get_context("2d") else return
-      portrait.draw(pen, game.route.title, game.parade, @seats, F64(pixels))
+      portrait.draw(pen, game.route.title(), game.parade, @seats, F64(pixels))
     }
   ></canvas>
 }
@@ -81,7 +81,7 @@ view Verdict() {
       <dd>"{records.best(game.route) else @score}"</dd>
     </dl>
     if game.route.next() is some(next) {
-      <button class="primary" on.click={game.start(next)}>"On to {next.title}"</button>
+      <button class="primary" on.click={game.start(next)}>"On to {next.title()}"</button>
     }
     <button on.click={game.start(game.route)}><Icon name={icons.rotate_ccw}/>"Ride again"</button>
     <button on.click={await save_picture()}><Icon name={icons.download}/>"Save the picture"</button>
@@ -91,7 +91,7 @@ view Verdict() {
 
 fn save_picture() {
   canvas = document.element("canvas#portrait")
-  name = "{game.route.title}.png"
+  name = "{game.route.title()}.png"
   image = await canvas.blob("image/png") else return
   Files.download(File([image], name, type: "image/png"))
 }

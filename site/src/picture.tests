@@ -55,7 +55,7 @@ fn rosettes(tab: BrowserTab) -> List<Text> {
     .map(label => Text(label))
 }
 
-const seats = seating.arrange(Route.thimble_lane.parade().crowd)
+const seats = seating.arrange(Route.named(:thimble_lane).parade().crowd)
 
 fn color_at(tab: BrowserTab, point: Flat) -> Text {
   pixel = point * (tab.bounding_box(css("canvas")).width / seats.size.x)
@@ -286,7 +286,7 @@ test "the picture letters every name and both counts to their last characters" {
     expect_lettered(read_tag(file, center, 0.22, 1.3, "#fff8ea"), text)
   }
 
-  crowd = Route.thimble_lane.parade().crowd
+  crowd = Route.named(:thimble_lane).parade().crowd
   for seat in seats.seats {
     seen = read_tag(file, seat.feet + Flat { y: 0.25 }, 0.19, 0.9, "#d8c3a2")
     expect_lettered(seen, crowd[seat.person].name)

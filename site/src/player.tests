@@ -34,7 +34,7 @@ pub fn pixel_of(
   tab: BrowserTab,
   seconds: F64,
   point: Vector,
-  route: Route = :thimble_lane,
+  route: Route = :named(:thimble_lane),
 ) -> Flat {
   box = tab.bounding_box(street)
   Camera.following(route.parade().street, seconds, box.width, box.height).pixel_of(point)
@@ -44,7 +44,7 @@ pub fn color_of(
   tab: BrowserTab,
   seconds: F64,
   point: Vector,
-  route: Route = :thimble_lane,
+  route: Route = :named(:thimble_lane),
 ) -> Text {
   pixel = pixel_of(tab, seconds, point, route: route)
   hex(tab.color_at(street, pixel.x, pixel.y))
@@ -66,7 +66,7 @@ pub fn pin(tab: BrowserTab, seconds: F64, x: F64, y: F64) {
 
 // Tosses a favor to land just past this person on Thimble Lane, allowing for the float's motion.
 pub fn toss_to(tab: BrowserTab, seconds: F64, name: Str) {
-  lane = Route.thimble_lane.parade()
+  lane = Route.named(:thimble_lane).parade()
   person = lane.crowd.first_where(spectator => spectator.name == name) else panic("no {name}")
   hand = lane.street.hand_at(seconds).on_ground()
   target = person.home + (person.home - hand).with_length(0.4)

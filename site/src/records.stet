@@ -13,9 +13,16 @@ type Records { best_scores: Map<Text, Int> = Map() }
 
 Records is Json
 
+fn key_of(route: Route) -> Text {
+  match route {
+    :named(named) => named.name
+    :numbered(number) => "{number}"
+  }
+}
+
 // A saved score that the street couldn't have given is ignored.
 fn Records.best(self, route: Route) -> Size? {
-  score = try @best_scores.get(route.name)
+  score = try @best_scores.get(key_of(route))
   if 0 <= score <= route.crowd_size() { score } else { none }
 }
 
@@ -24,7 +31,7 @@ fn Records.note(edit self, route: Route, score: Size) {
   claim @best(route) == some(max(old @best(route) else 0, score))
 
   if @best(route) is some(record) and record >= score { return }
-  @best_scores[route.name] = score
+  @best_scores[key_of(route)] = score
 }
 
 live saved = storage.slot("throws-from-the-float", Records {})

@@ -1,8 +1,10 @@
 import ./camera { tilt }
 import ./flight { Arc, Throw }
+import ./helpers { all_routes, named_routes }
 import ./street { half_width }
 
-test "everyone has their own name, and room to stand on the sidewalk" (route: Route) {
+test "everyone has their own name, and room to stand on the sidewalk" {
+  route = each(all_routes)
   places = route.places()
   expect Set.of(places.map(place => place.name)).size == places.size
   expect places.map(place => place.along) == places.map(place => place.along).sorted()
@@ -12,7 +14,27 @@ test "everyone has their own name, and room to stand on the sidewalk" (route: Ro
   expect crowd.all(a => crowd.count(b => a.home.distance_to(b.home) < 1.0) == 1)
 }
 
-test "nobody is hidden behind someone taller" (route: Route) {
+test "each row of the table has its spare favors and its guide" {
+  for number in 1..=999 {
+    route = Route.numbered(number)
+    parade = route.parade()
+    expect route.title() == "Street {number}" and parade.crowd.size == route.crowd_size()
+    expect (parade.basket.fates.size - parade.crowd.size, route.thread()) == match number {
+      1..=99 => (3, 1.0)
+      100..=499 => (2, 0.55)
+      else => (1, 0.4)
+    }
+  }
+}
+
+test "each street leads on to the next, from Thimble Lane to Street 999" {
+  for i, route in all_routes {
+    expect route.next() == all_routes.get(i + 1) and route.index() == i
+  }
+}
+
+test "nobody is hidden behind someone taller" {
+  route = each(all_routes)
   crowd = route.parade().crowd
   hidden = crowd.filter(behind => crowd.any(front => {
     gap = front.home - behind.home
@@ -59,7 +81,8 @@ fn without_decoys(route: Route) -> Parade {
   parade
 }
 
-test "good aim alone leaves some children with nothing" (route: Route) {
+test "good aim alone leaves some children with nothing" {
+  route = each(all_routes)
   parade = without_decoys(route)
   expect parade.empty_handed().count(spectator => spectator.build == :child) >= 2
 }
@@ -130,9 +153,9 @@ fn with_foresight(route: Route) -> Parade {
   parade
 }
 
-test "everyone on every street can be pleased" {
+test "everyone on every named street can be pleased" {
   set_time_limit(120s)
-  for route in Route.all {
+  for route in named_routes {
     expect with_foresight(route).empty_handed().map(spectator => spectator.name) == []
   }
 }

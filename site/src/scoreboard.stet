@@ -8,7 +8,7 @@ pub view Scoreboard() {
 
   <header class="scoreboard">
     <Tool label="All streets" on.press={game.leave()}><Icon name={icons.arrow_left}/></Tool>
-    <h1>{game.route.title}</h1>
+    <h1>{game.route.title()}</h1>
     <Ribbon/>
     <dl class="counts">
       <div class="score">
@@ -40,7 +40,7 @@ view Tool(label: Str, children: view(), on.press) {
 // The street in miniature, with a bead for each person, so that the player can ration the basket.
 view Ribbon() {
   live places = game.route.places()
-  live length = game.route.parade().street.length()
+  live length = game.route.street().length()
   live percent = (game.parade.progress() * 100.0).round_to(1)
 
   <div

@@ -1,6 +1,7 @@
-import ./routes { Route }
+import ./helpers { all_routes }
 
-test "everyone is in the picture once, inside its edges, and hides nobody" (route: Route) {
+test "everyone is in the picture once, inside its edges, and hides nobody" {
+  route = each(all_routes)
   crowd = route.parade().crowd
   seating = arrange(crowd)
   expect seating.seats.map(seat => seat.person).sorted() == List.filled_by(crowd.size, i => i)

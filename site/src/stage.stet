@@ -9,7 +9,7 @@ import ./game
 // A hidden tab gets no frames, so a longer gap than this counts as this.
 const longest_frame = 0.25
 
-live props = town.lay_out(game.route.parade().street, Int(game.route))
+live props = town.lay_out(game.route.street(), game.route.index())
 
 // There's none if the window leaves no room for the street.
 fn camera_for(width: F64, height: F64) -> Camera? {
@@ -71,7 +71,7 @@ fn paint(canvas: HTMLCanvasElement, pen: CanvasRenderingContext2D) {
 
   pen.set_transform(sharpness, 0, 0, sharpness, 0, 0)
   aiming: Guide? = if game.phase == :aiming {
-    Guide { plan: game.plan, thread: game.route.thread }
+    Guide { plan: game.plan, thread: game.route.thread() }
   } else {
     none
   }

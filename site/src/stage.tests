@@ -78,7 +78,7 @@ test "the float is seen to rise over Cobble Hill's first bump" {
 
   // At 9.1 m it's 0.315 m up, which lifts the front wheel's hub from 0.26 m.
   wheel = [0.745, 0.09].map(z => {
-    color_of(tab, 3.5, Vector { x: 10.25, y: 1.06, z }, route: :cobble_hill)
+    color_of(tab, 3.5, Vector { x: 10.25, y: 1.06, z }, route: :named(:cobble_hill))
   })
 
   expect wheel[0] == "#f2b33d" and wheel[1] != "#f2b33d"
@@ -116,12 +116,12 @@ test "each street shows less of the flight and of the drift than the one before"
 
   // They show all, 70%, 55% and 40% of 26 stitches, and of drifts of 14, 17, 19 and 22 steps.
   for (route, stitches, beads, shadow) in [
-    (Route.thimble_lane, 26, 13, 8),
-    (:bobbin_bend, 19, 11, 5),
-    (:cobble_hill, 15, 10, 4),
-    (:grand_parade, 11, 8, 2),
+    (Route.named(:thimble_lane), 26, 13, 8),
+    (:named(:bobbin_bend), 19, 11, 5),
+    (:named(:cobble_hill), 15, 10, 4),
+    (:named(:grand_parade), 11, 8, 2),
   ] {
-    tab.click("Ride {route.title}")
+    tab.click("Ride {route.title()}")
     tab.click("Lob")
     marks = marks_for(route, Vector { x: 1.4, y: 5.0 })
     expect count_marked(tab, marks.stitches) == stitches

@@ -1,8 +1,9 @@
-import ../routes { Route }
+import ../helpers { all_routes }
 
-test "no prop stands among the crowd, and no tall one stands just in front of it" (route: Route) {
+test "no prop stands among the crowd, and no tall one stands just in front of it" {
+  route = each(all_routes)
   parade = route.parade()
-  for prop in lay_out(parade.street, Int(route)) {
+  for prop in lay_out(parade.street, route.index()) {
     for spectator in parade.crowd {
       gap = prop.position - spectator.home
       expect gap.length() > 0.7
