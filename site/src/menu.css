@@ -43,9 +43,9 @@ header button { margin-top: 0.6rem; }
 
 nav {
   display: grid;
-  grid-template-columns: repeat(4, 1fr);
+  grid-template-columns: repeat(4, 1fr) 1.15fr;
   gap: 0.8rem;
-  width: min(100%, 70rem);
+  width: min(100%, 84rem);
 }
 
 .street-card {
@@ -59,6 +59,9 @@ nav {
   color: var(--ink);
   text-align: left;
   white-space: normal;
+}
+
+button.street-card {
   cursor: pointer;
   transition: translate 0.15s;
 }
@@ -69,9 +72,10 @@ nav {
   inset: 6px;
   border: 2px dashed var(--thread);
   border-radius: 11px;
+  pointer-events: none;
 }
 
-.street-card:hover { translate: 0 -4px; }
+button.street-card:hover { translate: 0 -4px; }
 .suggested { background: #ffe2a0; }
 
 .words {
@@ -83,13 +87,48 @@ nav {
 }
 
 strong { font: bold 1.3rem var(--font-heading); }
-strong::after { content: "\a0→"; }
+button strong::after { content: "\a0→"; }
 .blurb { line-height: 1.3; }
 
 small {
   font-size: 0.85rem;
   font-weight: 700;
   color: var(--primary-text);
+}
+
+.numbered { flex-wrap: wrap; }
+
+[role="alert"] {
+  display: flex;
+  align-items: center;
+}
+
+.entry {
+  display: flex;
+  flex: 100%;
+  gap: 0.4rem;
+}
+
+input {
+  flex: 1;
+  width: 4rem;
+  min-width: 0;
+  background: #fffdf6;
+}
+
+/* Where five cards won't go in a row, the fifth has a low one of its own. */
+@media (max-width: 1200px) {
+  nav { grid-template-columns: repeat(4, 1fr); }
+
+  .numbered {
+    grid-column: 1 / -1;
+    flex-wrap: nowrap;
+  }
+
+  .entry { flex: 0 0 8.5rem; }
+
+  /* The cards don't jump when the field is emptied. */
+  [role="alert"] { min-height: 4.25rem; }
 }
 
 @media (max-width: 860px) {
@@ -109,8 +148,9 @@ small {
   }
 
   strong { font-size: 1.05rem; }
-  strong::after { content: none; }
+  button strong::after { content: none; }
   .blurb { display: none; }
+  [role="alert"] { min-height: 2.75rem; }
 }
 
 @media (min-width: 640px) and (max-height: 560px) {

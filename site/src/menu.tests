@@ -1,5 +1,8 @@
 import test_tabs { BrowserTab, css, role, wait }
-import ./player { counts, hex, open_menu, progress, start_ride, street }
+import ./numbered
+import ./player {
+  counts, empty_the_basket, hex, number_field, open_menu, progress, ride_number, start_ride, street,
+}
 
 with test_tabs
 
@@ -12,6 +15,7 @@ test "the menu lists the streets, and its own parade is no part of the player's"
     "18 people, 21 favors",
     "22 people, 24 favors",
     "29 people, 30 favors",
+    "15 people, 18 favors",
   ]
 
   wait(3s)
@@ -132,4 +136,78 @@ test "the browser asks before a reload only while that would lose a ride's throw
   expect tab.is_visible("Who got what")
   tab.reload()
   expect tab.browser_messages() == ["Leave site?"]
+}
+
+const refusal = "Pick a number from 1 to 999."
+
+fn fifth_card(tab: BrowserTab) -> List<Text> { tab.texts(css(".numbered :is(strong, small)")) }
+
+test "anything but a number from 1 to 999 is refused, and 007 is Street 7" {
+  tab = open_menu()
+  expect tab.value(number_field) == "1" and not tab.is_visible(refusal)
+  for typed in ["", "0", "1000", "2.5", "-3", "1e2", "abc"] {
+    ride_number(tab, typed)
+    tab.click("Ride")
+    expect fifth_card(tab) == [refusal] and tab.is_visible("Ride Thimble Lane")
+  }
+
+  ride_number(tab, " 007 ")
+  expect tab.texts(css("h1")) == ["Street 7"] and counts(tab) == ["0 of 15", "18", "0", "0"]
+  tab.press("space")
+  expect tab.has_text(role(:status), "The float is doing 2.0 m/s.")
+}
+
+test "the fifth card describes the street that's typed, and Ride starts it" {
+  tab = open_menu()
+  for (number, people, favors) in [
+    (99, 13, 16), (100, 17, 19), (499, 18, 20), (500, 29, 30), (999, 23, 24),
+  ] {
+    tab.type(number_field, "{number}")
+    expect fifth_card(tab) == ["Street {number}", "{people} people, {favors} favors"]
+    expect tab.has_text(css(".numbered .blurb"), "top hats.")
+    tab.click("Ride")
+    expect counts(tab) == ["0 of {people}", "{favors}", "0", "0"]
+    tab.click("All streets")
+  }
+}
+
+test "each number has its own best score, and the field starts at the lowest without a gold" {
+  tab = open_menu()
+  tab.store(:local, slot, `{"best_scores":{"thimble_lane":9,"1":15,"2":1,"3":15,"4":14}}`)
+  tab.reload()
+  expect tab.texts(css("small"))[0] == "Best: 9 of 12" and tab.count(css(".rosette-silver")) == 1
+  expect tab.value(number_field) == "2" and fifth_card(tab) == ["Street 2", "Best: 1 of 12"]
+  expect tab.count(css(".rosette-gold")) == 0
+  tab.type(number_field, "3")
+  expect tab.count(css(".numbered .rosette-gold")) == 1
+
+  // Street 4 couldn't have given that score.
+  tab.type(number_field, "4")
+  expect fifth_card(tab) == ["Street 4", "13 people, 16 favors"]
+  expect tab.count(css(".numbered .rosette")) == 0
+}
+
+test "the field starts at 999 if only that lacks a gold, and at 1 if none does" {
+  (golds, start) = each((998, "999"), (999, "1"))
+  scores = List.filled_by(golds, i => "\"{i + 1}\":{numbered.crowd_size(i + 1)}").join(",")
+  tab = open_menu()
+  tab.store(:local, slot, "\{\"best_scores\":\{{scores}}}")
+  tab.reload()
+  expect tab.value(number_field) == start
+}
+
+test "Grand Parade leads on to Street 1, and Street 998 to 999, which is the last" {
+  set_time_limit(120s)
+  tab = open_menu()
+  tab.click("Ride Grand Parade")
+  empty_the_basket(tab, 30)
+  tab.click("On to Street 1")
+  expect tab.texts(css("h1")) == ["Street 1"]
+  tab.click("All streets")
+
+  ride_number(tab, "998")
+  empty_the_basket(tab, 25)
+  tab.click("On to Street 999")
+  empty_the_basket(tab, 24)
+  expect not tab.screen().contains("On to") and tab.is_visible("Ride again")
 }

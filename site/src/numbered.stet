@@ -44,6 +44,18 @@ pub fn crowd_size(number: Number) -> Size {
   roll(edit rng, level.fewest, level.most)
 }
 
+pub fn blurb(number: Number) -> Text {
+  pace = match level_of(number) {
+    :gentle => "Slow and smooth"
+    :brisk => "Brisk and bumpy"
+    :grand => "Fast and crowded"
+  }
+
+  bends = road(number).stretches.count(stretch => stretch.degrees != 0.0)
+  hats = places(number).count(place => place.build.is_greedy())
+  "{pace}, with {bends} bends and {hats.with_noun("top hat", "top hats")}."
+}
+
 pub fn places(number: Number) -> List<Place> {
   var rng = dice(number, :crowd)
   crowds.gather(edit rng, road(number), level_of(number), crowd_size(number))

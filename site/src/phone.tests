@@ -4,7 +4,7 @@ import ./art/head
 import ./commentary
 import ./flight { Throw }
 import ./helpers { named_routes }
-import ./player { color_of, open_menu, pin, pixel_of, start_ride, street }
+import ./player { color_of, number_field, open_menu, pin, pixel_of, start_ride, street }
 import ./routes { Route }
 import ./vector { Vector }
 
@@ -115,15 +115,18 @@ fn show_longest_caption(has_touch: Bool) -> BrowserTab {
   tab
 }
 
-// Each part of a ride is wholly in the window, and none lies on another.
-fn expect_everything_shows(tab: BrowserTab, width: Int, height: Int) {
-  parts = tab.bounding_boxes(css(".street, .caption, .ribbon, .counts div, button"))
-  expect parts.size == 15
+fn expect_apart_in_window(parts: [BoundingBox], width: Int, height: Int) {
   for i, part in parts {
     expect is_inside(part, BoundingBox { x: 0.0, y: 0.0, width: F64(width), height: F64(height) })
     expect not parts[..i].any(other => other.overlaps(part))
   }
+}
 
+// Each part of a ride is wholly in the window, and none lies on another.
+fn expect_everything_shows(tab: BrowserTab, width: Int, height: Int) {
+  parts = tab.bounding_boxes(css(".street, .caption, .ribbon, .counts div, button"))
+  expect parts.size == 15
+  expect_apart_in_window(parts, width, height)
   expect_caption_clear_of_street(tab)
   expect not tab.overflows_horizontally(css("html, .caption, .counts div, button"))
   expect tab.bounding_box(css(".ribbon")).width >= 100.0
@@ -164,5 +167,24 @@ test "in a larger window, the caption lies on the street and takes no room from 
     ) else panic("three parts")
     expect box.y == above.height and box.y + box.height == below.y
     expect is_inside(tab.bounding_box(words), box)
+  }
+}
+
+test "on a phone, all five cards show whole without scrolling" {
+  set_time_limit(120s)
+  tab = open_menu(has_touch: each(false, true))
+  scores = `"thimble_lane":12,"bobbin_bend":18,"cobble_hill":22,"grand_parade":29,"999":23`
+  for saved in ["", scores] {
+    tab.store(:local, "throws-from-the-float", "\{\"best_scores\":\{{saved}}}")
+    for (width, height) in phones {
+      tab.resize(width, height)
+      for typed in ["999", "998", "abc"] {
+        tab.type(number_field, typed)
+        parts = tab.bounding_boxes(css(".menu header, .street-card"))
+        expect parts.size == 6
+        expect_apart_in_window(parts, width, height)
+        expect not tab.overflows_horizontally(css(".menu, .street-card"))
+      }
+    }
   }
 }

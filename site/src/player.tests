@@ -1,5 +1,5 @@
 // What the page tests have in common.
-import test_tabs { BrowserTab, TestColor, css, open_blank_tab, wait }
+import test_tabs { BrowserTab, TestColor, becomes_true, css, open_blank_tab, wait }
 import ./camera { Camera, Flat }
 import ./flight { Throw }
 import ./routes { Route }
@@ -22,6 +22,19 @@ pub fn open_menu(has_touch: Bool = false) -> BrowserTab {
   tab.set_frame_rate(4)
   tab.visit("/")
   tab
+}
+
+pub const number_field = "Street number"
+
+pub fn ride_number(tab: BrowserTab, typed: Str) {
+  tab.type(number_field, typed)
+  tab.press("enter")
+}
+
+// Throws this many favors as they come, which hurries the float to the ending.
+pub fn empty_the_basket(tab: BrowserTab, favors: Int) {
+  for _ in 0..2 * favors { tab.press("space") }
+  expect becomes_true(12s, () => tab.is_visible("Who got what"))
 }
 
 // The figures for pleased, in the basket, caught and dropped.

@@ -1,6 +1,7 @@
 // The best score on each street, which the browser keeps between visits.
 import json { Json }
 import storage
+import ./numbered { Number }
 import ./routes { Route }
 
 type Records { best_scores: Map<Text, Int> = Map() }
@@ -34,9 +35,26 @@ fn Records.note(edit self, route: Route, score: Size) {
   @best_scores[key_of(route)] = score
 }
 
+fn Records.has_gold(self, route: Route) -> Bool { @best(route) == some(route.crowd_size()) }
+
+fn Records.lowest_without_gold(self) -> Number? {
+  claim if result is some(lowest) { not @has_gold(:numbered(lowest)) }
+  claim every number: Number {
+    if result is none or number < (result else 0) { @has_gold(:numbered(number)) }
+  }
+
+  for number in 1..=numbered.last {
+    if not @has_gold(:numbered(number)) { return number }
+  }
+
+  none
+}
+
 live saved = storage.slot("throws-from-the-float", Records {})
 
 pub fn best(route: Route) -> Size? { @saved.value.best(route) }
+
+pub fn lowest_without_gold() -> Number? { @saved.value.lowest_without_gold() }
 
 // `change` compares with the newest saved score, which this tab may not have heard of.
 pub fn note(route: Route, score: Size) { @saved.change(it => it.note(route, score)) }

@@ -21,6 +21,13 @@ pub fn Route.title(self) -> Text {
   }
 }
 
+pub fn Route.blurb(self) -> Text {
+  match self {
+    :named(named) => named.blurb
+    :numbered(number) => numbered.blurb(number)
+  }
+}
+
 // How much of a flight the aiming guide shows, from 0 to 1.
 pub fn Route.thread(self) -> F64 {
   match self {
