@@ -1,0 +1,53 @@
+import ./helpers { all_routes }
+import ./medals
+
+// A ride of the player's own, and each person who was seen to go for each favor.
+data Replay { parade: Parade, chases: Set<(Int, Int)> }
+
+fn replay(route: Route, cues: [Cue]) -> Replay {
+  var parade = route.parade(), chases = Set<(Int, Int)>()
+  while not parade.is_over() {
+    if cues.first_where(cue => cue.tick == parade.ticks) is some(cue) {
+      expect cue.throw.aim.length() <= 10.0 and cue.throw.aim.z == 0.0
+      expect_decoy_has_worked(parade, cues, cue)
+      expect parade.throw(cue.throw)
+    }
+
+    parade.tick()
+    for person, spectator in parade.crowd {
+      if spectator.chase is some(chase) { chases.add((person, chase.favor)) }
+    }
+  }
+
+  Replay { parade, chases }
+}
+
+// When she throws to someone for whom there was a decoy, their top hat is away after that.
+fn expect_decoy_has_worked(parade: Parade, cues: [Cue], now: Cue) {
+  for favor, cue in cues {
+    if cue.purpose is :decoy(guard, ward) and now.purpose == :gift(ward) {
+      (hat, place) = (parade.crowd[guard], parade.crowd[ward].home)
+      expect hat.build is :tall | :stilts and hat.chase?.favor == some(favor)
+      expect hat.position.distance_to(place) > hat.home.distance_to(place)
+    }
+  }
+}
+
+test "on every street, her throws earn a player gold, and each does what it's meant to" {
+  route = each(all_routes)
+  cues = plan(route)
+  Replay { parade, chases } = replay(route, cues)
+  expect parade.basket.thrown == cues.size and parade.basket.score() == route.crowd_size()
+  expect medals.medal_for(parade.basket.score(), parade.crowd.size) == :gold
+  expect cues.any(cue => cue.purpose is :decoy(_, _))
+  for favor, cue in cues {
+    expect favor == 0 or F64(cue.tick - cues[favor - 1].tick) / F64(ticks_a_second) >= 0.25
+    match cue.purpose {
+      :gift(person) => expect parade.basket.fates[favor] == :caught(person)
+      :decoy(guard, ward) => {
+        expect chases.has((guard, favor))
+        expect parade.basket.favors(:caught(ward)).any(later => later > favor)
+      }
+    }
+  }
+}
