@@ -45,6 +45,16 @@ pub fn Flight.lands_at(self) -> F64 {
 
 pub fn Flight.landing(self) -> Vector { @position_at(@lands_at()).on_ground() }
 
+// How near a point on the ground is to the line that the favor's shadow follows.
+pub fn Flight.distance_from_track(self, point: Vector) -> F64 {
+  seconds = @lands_at() - @thrown_at
+  (x, y) = (point.x - @start.x, point.y - @start.y)
+  speed_squared = @velocity.x * @velocity.x + @velocity.y * @velocity.y
+  ahead = x * @velocity.x + y * @velocity.y
+  nearest = if ahead > 0.0 { min(ahead / speed_squared, seconds) } else { 0.0 }
+  Vector { x: x - @velocity.x * nearest, y: y - @velocity.y * nearest }.length()
+}
+
 // A throw that allows for the float's motion, so that it comes down on `target` if that's in range.
 pub fn Throw.landing_on(target: Vector, street: Street, now: F64, arc: Arc) -> Throw {
   unaimed = Flight(street, now, Throw { aim: Vector {}, arc })

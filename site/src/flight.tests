@@ -46,3 +46,19 @@ test "a throw can be worked back from where it should land" (arc: Arc) {
   throw = Throw.landing_on(Vector { x: 7.0, y: 4.0 }, street, 2.7, arc)
   expect is_at(Flight(street, 2.7, throw).landing(), 7.0, 4.0, 0.0)
 }
+
+test "a point's distance from a flight's track is from its side, or from its nearer end" {
+  // It's up for one second, and its shadow goes from (1, 2) to (5, 2).
+  flight = Flight {
+    thrown_at: 3.0,
+    start: Vector { x: 1.0, y: 2.0, z: 3.5 },
+    velocity: Vector { x: 4.0 },
+  }
+
+  for (x, y, distance) in [(3.0, 2.0, 0.0), (4.0, -1.0, 3.0), (-2.0, 6.0, 5.0), (8.0, 6.0, 5.0)] {
+    expect flight.distance_from_track(Vector { x, y }).is_near(distance, 1e-9)
+  }
+
+  straight_down = Flight { ..flight, velocity: Vector {} }
+  expect straight_down.distance_from_track(Vector { x: 4.0, y: 6.0 }) == 5.0
+}

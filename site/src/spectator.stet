@@ -55,6 +55,9 @@ pub fn Spectator.can_reach(self, point: Vector) -> Bool { @slack(point) >= 0.0 }
 pub fn Spectator.judge(self, flight: Flight, now: F64) -> Vector? {
   if now - flight.thrown_at < @build.reaction { return none }
 
+  // Most of the street is too far off to need a closer look.
+  if flight.distance_from_track(@home) > @build.range + @build.arm { return none }
+
   steps = ((flight.lands_at() - now) / foresight_step).ceil().to_int_clamped()
   var hope: Vector? = none
   for step in 0..steps {
