@@ -1,3 +1,4 @@
+import fnv
 import ./numbered
 
 // These are the children who stand further back than a top hat, within 2 m. Those on stilts wear
@@ -59,4 +60,20 @@ test "people are grouped in many ways, and not in one way that's shuffled" {
     expect groupings.all(grouping => groupings.count(other => other == grouping) <= 10)
     expect Set.of(groupings).size >= 40
   }
+}
+
+// Friends compare scores, and best scores are saved by number. So if this fails, undo the change
+// that it has noticed, and leave the figure alone.
+test "the 999 streets are the same as they've always been" {
+  var words = ""
+  for number in 1..=999 {
+    street = numbered.road(number)
+    for stretch in street.stretches { words += "{stretch.length} {stretch.degrees}," }
+    for top in street.bumps { words += "{top}," }
+    for place in numbered.places(number) {
+      words += "{place.name} {place.build.name} {place.along} {place.side},"
+    }
+  }
+
+  expect fnv.hash_32(words.bytes) == 2515670409
 }
