@@ -2,6 +2,7 @@
 import ./favors
 import ./flight { Flight, Throw }
 import ./parade { News, Parade }
+import ./planner { Cue }
 import ./street { Street }
 import ./vector { Vector }
 
@@ -18,6 +19,16 @@ pub fn describe(parade: Parade, news: News) -> Text {
     :repeat(person) =>
       "{parade.crowd[person].name} took the {favor} too. No point, but both hands are now full."
     :dropped => "The {favor} fell to the ground."
+  }
+}
+
+// What the seamstress says of a throw that she's showing.
+pub fn announce(parade: Parade, cue: Cue) -> Text {
+  arc = cue.throw.arc.name
+  match cue.purpose {
+    :gift(person) => "A {arc} for {parade.crowd[person].name}."
+    :decoy(guard, ward) =>
+      "A {arc} to draw {parade.crowd[guard].name} away from {parade.crowd[ward].name}."
   }
 }
 

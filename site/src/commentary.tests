@@ -133,3 +133,11 @@ test "whatever the decoy, the player is told to dart one only if the child would
     expect catcher_of(parade, dart) == child.name
   }
 }
+
+test "a shown throw is announced with its arc, and with who it's for" {
+  parade = Route.named(:thimble_lane).parade()
+  toss = Cue { tick: 0, throw: Throw { aim: Vector {}, arc: :toss }, purpose: :gift(0) }
+  expect announce(parade, toss) == "A toss for Robin."
+  lob = Cue { tick: 0, throw: Throw { aim: Vector {}, arc: :lob }, purpose: :decoy(4, 5) }
+  expect announce(parade, lob) == "A lob to draw Lofty Sam away from Wren."
+}
