@@ -49,6 +49,8 @@ dialog { background: var(--cream); }
   touch-action: none;
 }
 
+.street.watched { cursor: default; }
+
 /* A faint weave over the whole street makes it look like cloth. */
 .stage::after {
   content: "";

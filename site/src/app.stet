@@ -1,6 +1,6 @@
 import widgets/dialog
 import ./caption { Caption }
-import ./controls { Controls }
+import ./controls { Controls, WatchingControls }
 import ./game
 import ./help { Help }
 import ./menu { Menu }
@@ -26,13 +26,13 @@ view Page() {
 view Street() {
   <div class="game">
     if game.is_on_board { <Scoreboard/> }
-    <div class="stage" class.paused={game.phase == :aiming}>
+    <div class="stage" class.paused={game.phase == :aiming or game.cue is not none}>
       <Stage/>
       if not game.is_on_board { <Menu/> }
     </div>
     if game.is_on_board {
       <Caption/>
-      <Controls/>
+      if game.is_watching { <WatchingControls/> } else { <Controls/> }
     }
   </div>
 }

@@ -4,7 +4,11 @@ import ./game
 
 const seconds_of_news = 3.5
 
-live words = if game.phase == :aiming { while_aiming() } else { while_riding() }
+live words = match game.phase {
+  :aiming => while_aiming()
+  :watching(_) => while_watching()
+  else => while_riding()
+}
 
 fn while_aiming() -> Text {
   parade = game.parade
@@ -14,12 +18,21 @@ fn while_aiming() -> Text {
   "{motion} Drag the blue pin, allow for the drift that the gold beads show, and press Throw."
 }
 
+fn fresh_news() -> Text? {
+  parade = game.seen
+  news = try parade.news.last()
+  if parade.now() - news.at < seconds_of_news { commentary.describe(parade, news) } else { none }
+}
+
+fn while_watching() -> Text {
+  if game.cue is some(cue) { return commentary.announce(game.seen, cue) }
+  if game.seen.basket.thrown == 0 { return "The seamstress will stop to show you each throw." }
+  fresh_news() else ""
+}
+
 fn while_riding() -> Text {
   parade = game.parade
-  if parade.news.last() is some(news) and parade.now() - news.at < seconds_of_news {
-    return commentary.describe(parade, news)
-  }
-
+  if fresh_news() is some(news) { return news }
   if parade.basket.is_empty() { return "The basket is empty. On to the crowd picture!" }
   if parade.basket.thrown == 0 {
     "When someone is near, press on the street to pause and aim."

@@ -54,6 +54,9 @@ kbd {
   color: inherit;
 }
 
+.watching { justify-content: end; }
+.stop kbd { border-color: var(--thread); }
+
 @media (hover: none) {
   kbd { display: none; }
 }
@@ -76,11 +79,11 @@ kbd {
   }
 
   .arcs { flex: 100%; }
-  .arcs button, .throw { flex: 1; }
+  .arcs button, .throw, .stop { flex: 1; }
 }
 
 /* A phone on its side has one row of buttons. */
 @media (min-width: 560px) and (max-height: 500px) {
   .arcs { flex: 3; }
-  .throw { flex: 2; }
+  .throw, .stop { flex: 2; }
 }

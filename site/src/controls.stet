@@ -6,7 +6,15 @@ import ./game
 import ./sound
 import ./vector { Vector }
 
-pub type Move = aim_or_throw | ride_on | choose(Arc) | nudge(Vector) | help | mute
+pub type Move =
+  | aim_or_throw
+  | ride_on
+  | choose(Arc)
+  | nudge(Vector)
+  | hold
+  | stop_watching
+  | help
+  | mute
 
 const nudge_step = 0.2
 
@@ -20,6 +28,14 @@ pub const commands: List<Command<Move>> = [
   Command { id: :choose(:toss), label: "Toss", keys: "2" },
   Command { id: :choose(:lob), label: "Lob", keys: "3" },
   Command { id: :ride_on, label: "Ride on without throwing", keys: "escape" },
+] + common_commands
+
+const watching_commands: List<Command<Move>> = [
+  Command { id: :hold, label: "Hold, or go on", keys: "space" },
+  Command { id: :stop_watching, label: "Stop watching", keys: "escape" },
+] + common_commands
+
+const common_commands: List<Command<Move>> = [
   Command { id: :mute, label: "Turn sound off or on", keys: "m" },
   Command { id: :help, label: "How to play", keys: "?" },
 ]
@@ -62,18 +78,24 @@ fn press_space() {
 
   // A pause enables "Ride on" again, and some browsers leave the focus on it meanwhile.
   @has_tabbed = false
-  if game.phase == :aiming { game.throw() } else { game.start_aiming() }
+  match game.phase {
+    :watching(_) => game.hold_or_go_on()
+    :aiming => game.throw()
+    else => game.start_aiming()
+  }
 }
 
 pub fn press(event: KeyEvent) {
   if shortcuts.keys_of(event) is some("tab" | "shift+tab") { @has_tabbed = true }
 
   // Only the arrows repeat. A held Space would aim and throw until the basket was empty.
-  move = @listener.press(event, commands) else return
+  move =
+    @listener.press(event, if game.is_watching { watching_commands } else { commands }) else return
   if event.repeat and move is not :nudge(_) { return }
 
   match move {
-    :aim_or_throw => press_space()
+    :aim_or_throw | :hold => press_space()
+    :stop_watching => game.stop_watching()
     :ride_on => game.ride_on()
     :choose(arc) => game.choose_arc(arc)
     :nudge(step) => game.nudge_aim(step)
@@ -112,6 +134,20 @@ pub view Controls() {
       }
     >
       if @is_aiming { "Throw" } else { "Pause and aim" }
+      <kbd aria-hidden="true">"Space"</kbd>
+    </button>
+  </div>
+}
+
+pub view WatchingControls() {
+  <div class="controls watching">
+    // The second half of a double click on "Show me how" can land here.
+    <button class="stop" on.click={if event.click_count != 2 { game.stop_watching() }}>
+      "Stop watching"
+      <kbd aria-hidden="true">"Esc"</kbd>
+    </button>
+    <button class="primary throw" autofocus on.click={game.hold_or_go_on()}>
+      if game.is_held { "Go on" } else { "Hold" }
       <kbd aria-hidden="true">"Space"</kbd>
     </button>
   </div>

@@ -4,8 +4,10 @@ import widgets/dialog
 import ./autopilot
 import ./flight { Arc, Throw, longest_throw }
 import ./parade { Parade, ticks_a_second }
+import ./planner { Cue }
 import ./records
 import ./routes { Route }
+import ./showing { Showing }
 import ./sound
 import ./vector { Vector }
 
@@ -17,20 +19,30 @@ const demo_route = Route.named(:grand_parade)
 // The parade behind the menu starts where the crowd does.
 const demo_start_seconds = 2.5
 
-pub type Phase = menu | riding | aiming | picture
+pub type Phase = menu | riding | aiming | picture | watching(Showing)
 
 pub var phase = Phase.menu
 pub var route = demo_route
+
+// The player's own ride, or the menu's. It's left as it ended while they watch the seamstress.
 pub var parade = demo_parade()
 pub var plan = Throw { aim: Vector {}, arc: :toss }
 pub var shows_help = false
+pub var is_held = false
 
 // Time that has passed, but is too short to make a tick.
 var spare_seconds = 0.0
 
-pub live now = @parade.now() + @spare_seconds
+pub live is_watching = @phase is :watching(_)
+pub live is_on_board = @phase is :riding | :aiming | :watching(_)
 
-pub live is_on_board = @phase is :riding | :aiming
+// The parade that's on the street.
+pub live seen = if @phase is :watching(showing) { showing.parade } else { @parade }
+
+// The throw that the seamstress has stopped to show.
+pub live cue: Cue? = if @phase is :watching(showing) { showing.cue() } else { none }
+
+pub live now = @seen.now() + (if @cue is none { @spare_seconds } else { 0.0 })
 
 fn demo_parade() -> Parade {
   var demo = demo_route.parade()
@@ -46,7 +58,7 @@ pub fn show_menu() {
   @phase = :menu
 }
 
-live has_throws_to_lose = @is_on_board and @parade.basket.thrown > 0
+live has_throws_to_lose = @phase is :riding | :aiming and @parade.basket.thrown > 0
 
 task guard_the_ride {
   run while @has_throws_to_lose
@@ -76,12 +88,13 @@ pub fn start(chosen: Route) {
 
 // The player has had a moment to see where the last favor went.
 live is_quiet =
-  not @parade.basket.fates.has(:in_air) and @parade.news.all(news => @parade.now() - news.at > 1.0)
+  not @seen.basket.fates.has(:in_air) and @seen.news.all(news => @seen.now() - news.at > 1.0)
 
 pub fn advance(seconds: F64) {
   match @phase {
     :menu => run_demo(seconds)
     :riding => if not leave.running and not @shows_help { ride(seconds) }
+    :watching(_) => if not @is_held and not @shows_help { watch(seconds) }
     :aiming | :picture => return
   }
 }
@@ -110,13 +123,49 @@ fn ride(seconds: F64) {
 }
 
 fn run_parade(seconds: F64) {
-  tick_seconds = 1.0 / F64(ticks_a_second)
-  @spare_seconds += seconds
-  while @spare_seconds >= tick_seconds {
-    @spare_seconds -= tick_seconds
+  for _ in 0..spend(seconds) {
     @parade.tick()
     if @phase == :menu { autopilot.steer(edit @parade) }
   }
+}
+
+// Turns this time into whole ticks, and keeps what's left over.
+fn spend(seconds: F64) -> Int {
+  tick_seconds = 1.0 / F64(ticks_a_second)
+  var ticks = 0
+  @spare_seconds += seconds
+  while @spare_seconds >= tick_seconds {
+    @spare_seconds -= tick_seconds
+    ticks += 1
+  }
+
+  ticks
+}
+
+pub fn start_watching() {
+  if @phase != :picture { return }
+  @phase = :watching(Showing(@route))
+  @is_held = false
+  @spare_seconds = 0.0
+}
+
+pub fn hold_or_go_on() { @is_held = not @is_held }
+
+pub fn stop_watching() {
+  if @is_watching { @phase = :picture }
+}
+
+fn watch(seconds: F64) {
+  (from, thrown, heard) = (@seen.now(), @seen.basket.thrown, @seen.news.size)
+  ticks = spend(seconds)
+  if edit @phase is :watching(showing) {
+    for _ in 0..ticks { showing.tick() }
+  }
+
+  sound.march(from, @seen.now())
+  if @seen.basket.thrown > thrown { sound.throw() }
+  for news in @seen.news[heard..] { sound.come_down(news.outcome) }
+  if @seen.is_over() and @is_quiet { stop_watching() }
 }
 
 // The pin starts at the nearest person who is still hoping, with no allowance for drift.

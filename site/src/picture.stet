@@ -81,12 +81,18 @@ view Verdict() {
       <dd>"{records.best(game.route) else @score}"</dd>
     </dl>
     if game.route.next() is some(next) {
-      <button class="primary" on.click={game.start(next)}>"On to {next.title()}"</button>
+      <WayOut class="primary" on.press={game.start(next)}>"On to {next.title()}"</WayOut>
     }
-    <button on.click={game.start(game.route)}><Icon name={icons.rotate_ccw}/>"Ride again"</button>
+    <WayOut on.press={game.start(game.route)}><Icon name={icons.rotate_ccw}/>"Ride again"</WayOut>
+    <WayOut on.press={game.start_watching()}><Icon name={icons.eye}/>"Show me how"</WayOut>
     <button on.click={await save_picture()}><Icon name={icons.download}/>"Save the picture"</button>
-    <button on.click={game.show_menu()}><Icon name={icons.arrow_left}/>"All streets"</button>
+    <WayOut on.press={game.show_menu()}><Icon name={icons.arrow_left}/>"All streets"</WayOut>
   </section>
+}
+
+// The second half of a double click on "Stop watching" can land here, and mustn't lose the picture.
+view WayOut(children: view(), on.press, ...button) {
+  <button ... on.click={if event.click_count != 2 { on.press() }}>children()</button>
 }
 
 fn save_picture() {

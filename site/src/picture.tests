@@ -244,6 +244,18 @@ test "the saved file is the crowd picture of the ride that has just ended" {
   expect first.color_at(x, y) == "#cfe8ea" and second.color_at(x, y) == "#e8384f"
 }
 
+test "the saved picture is the same after the seamstress has shown how" {
+  set_time_limit(3m)
+  tab = start_steady_ride()
+  wait(32s)
+  _ = save(tab)
+  tab.click("Show me how")
+  expect becomes_true(60s, () => tab.is_visible("Who got what"))
+  expect tab.texts(css("dd")) == ["0 of 5", "0", "0", "15", "0"]
+  _ = save(tab)
+  expect tab.downloads()[1] == tab.downloads()[0]
+}
+
 // What's seen on a tag: the bare room at each end, in heights of a letter, and how many separate
 // marks each word has.
 data Lettering { margins: List<F64>, words: List<Int> }

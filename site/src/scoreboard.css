@@ -8,10 +8,22 @@
   border-bottom: 2px dashed var(--thread);
 }
 
+hgroup {
+  display: block;
+  white-space: nowrap;
+}
+
 h1 {
   margin: 0;
   font-size: 1.4rem;
-  white-space: nowrap;
+}
+
+hgroup p {
+  margin: 0;
+  font-size: 0.8rem;
+  font-weight: 700;
+  line-height: 1;
+  color: var(--primary-text);
 }
 
 .counts {
@@ -89,10 +101,8 @@ dd {
     padding-inline: 0.75rem;
   }
 
-  h1 {
-    flex: 1;
-    font-size: 1.15rem;
-  }
+  hgroup { flex: 1; }
+  h1 { font-size: 1.15rem; }
 
   .counts {
     order: 1;
@@ -139,10 +149,8 @@ dd {
     min-height: 0;
   }
 
-  h1 {
-    flex: none;
-    font-size: 1rem;
-  }
+  hgroup { flex: none; }
+  h1 { font-size: 1rem; }
 
   .counts {
     order: 0;

@@ -4,16 +4,19 @@ import ./game
 import ./sound
 
 pub view Scoreboard() {
-  live tally = game.parade.basket.tally()
+  live tally = game.seen.basket.tally()
 
   <header class="scoreboard">
     <Tool label="All streets" on.press={game.leave()}><Icon name={icons.arrow_left}/></Tool>
-    <h1>{game.route.title()}</h1>
+    <hgroup>
+      if game.is_watching { <p>"Watching"</p> }
+      <h1>{game.route.title()}</h1>
+    </hgroup>
     <Ribbon/>
     <dl class="counts">
       <div class="score">
         <dt>"Pleased"</dt>
-        <dd>"{game.parade.basket.score()} of {game.parade.crowd.size}"</dd>
+        <dd>"{game.seen.basket.score()} of {game.seen.crowd.size}"</dd>
       </div>
       <div><dt>"In basket"</dt><dd>"{@tally.in_basket}"</dd></div>
       <div><dt>"Caught"</dt><dd>"{@tally.caught}"</dd></div>
@@ -41,7 +44,7 @@ view Tool(label: Str, children: view(), on.press) {
 view Ribbon() {
   live places = game.route.places()
   live length = game.route.street().length()
-  live percent = (game.parade.progress() * 100.0).round_to(1)
+  live percent = (game.seen.progress() * 100.0).round_to(1)
 
   <div
     class="ribbon"
@@ -53,7 +56,7 @@ view Ribbon() {
       <span
         class="bead bead-{place.build.name}"
         class.near={place.side > 0.0}
-        class.pleased={game.parade.basket.is_pleased(person)}
+        class.pleased={game.seen.basket.is_pleased(person)}
         style.left="{place.along / @length * 100.0}%"
       ></span>
     }

@@ -14,7 +14,7 @@ live props = town.lay_out(game.route.street(), game.route.index())
 // There's none if the window leaves no room for the street.
 fn camera_for(width: F64, height: F64) -> Camera? {
   if width == 0.0 or height == 0.0 { return none }
-  camera = Camera.following(game.parade.street, game.now, width, height)
+  camera = Camera.following(game.seen.street, game.now, width, height)
 
   // The menu takes up the top and the bottom, so the street is shown smaller behind it.
   if game.phase == :menu and width > height { camera.pulled_back(1.35) } else { camera }
@@ -31,6 +31,7 @@ pub view Stage() {
 
   <canvas
     class="street"
+    class.watched={game.is_watching}
     role="img"
     aria-label="The street"
     on.mount={await animate(element)}
@@ -70,11 +71,7 @@ fn paint(canvas: HTMLCanvasElement, pen: CanvasRenderingContext2D) {
   }
 
   pen.set_transform(sharpness, 0, 0, sharpness, 0, 0)
-  aiming: Guide? = if game.phase == :aiming {
-    Guide { plan: game.plan, thread: game.route.thread() }
-  } else {
-    none
-  }
-
-  scene.draw(pen, camera, @props, game.parade, game.now, aiming)
+  setting = if game.phase == :aiming { some(game.plan) } else { game.cue?.throw }
+  aiming = setting.map(plan => Guide { plan, thread: game.route.thread() })
+  scene.draw(pen, camera, @props, game.seen, game.now, aiming)
 }
