@@ -11,7 +11,7 @@ const beat = ticks_a_second / 4
 
 // She tries for someone from when they're this far ahead of the float until they're this far
 // behind.
-const lead = 6.5
+const lead = 6.0
 const lag = 5.0
 
 // A decoy is for a top hat who stands this near, and has done its work once they've gone this much
@@ -84,7 +84,7 @@ fn Draft.serve_by_decoy(edit self, places: [Place], person: Int) -> Bool {
     for (arc, aside) in [(Arc.lob, 2.2), (:lob, -2.2), (:toss, 2.2), (:toss, -2.2)] {
       // The decoy is named for someone on the guard's other side.
       ward = wards.first_where(it => (places[it].along - place.along) * aside < 0.0) else continue
-      spot = draft.parade.street.pose_at(place.along).offset(ahead: aside, right: place.side * 1.1)
+      spot = draft.parade.street.pose_at(place.along).offset(ahead: aside, right: place.side * 0.9)
       var lured = draft
       if lured.throw_at(spot, arc, :decoy(guard, ward)) and lured.slip_past(guard, ward, wards) {
         self = lured
@@ -125,7 +125,7 @@ fn Draft.give(edit self, person: Int, arcs: [Arc]) -> Bool {
   feet = copy @parade.crowd[person].position
   outward = feet - @parade.street.hand_at(@parade.now()).on_ground()
   for arc in arcs {
-    for beyond in [0.6, 1.2, 0.2] {
+    for beyond in [0.9, 0.3] {
       if @throw_at(feet + outward.with_length(beyond), arc, :gift(person)) { return true }
     }
   }
@@ -137,7 +137,7 @@ fn Draft.give(edit self, person: Int, arcs: [Arc]) -> Bool {
 fn Draft.throw_at(edit self, target: Vector, arc: Arc, purpose: Purpose) -> Bool {
   throw = Throw.landing_on(target, @parade.street, @parade.now(), arc)
   pin = @parade.street.hand_at(@parade.now()).on_ground() + throw.aim
-  if throw.aim.length() > longest_throw or not is_in_view(@parade, pin) { return false }
+  if throw.aim.length() > longest_throw or not is_in_view(@parade, pin, purpose) { return false }
 
   var thrown = Draft {
     parade: @parade,
@@ -150,11 +150,19 @@ fn Draft.throw_at(edit self, target: Vector, arc: Arc, purpose: Purpose) -> Bool
   true
 }
 
-// Whether a pin here shows on a phone, both upright and on its side.
-fn is_in_view(parade: Parade, pin: Vector) -> Bool {
-  [(360.0, 400.0), (800.0, 230.0)].all(((width, height)) => {
-    Camera.following(parade.street, parade.now(), width, height).sees(pin, -0.3)
-  })
+// Whether a phone would show the pin, and those whom the caption names. On its side it can lose the
+// near sidewalk on a bend, so then only the pin is asked for.
+fn is_in_view(parade: Parade, pin: Vector, purpose: Purpose) -> Bool {
+  upright = Camera.following(parade.street, parade.now(), 360.0, 350.0)
+  sideways = Camera.following(parade.street, parade.now(), 800.0, 230.0)
+  named: List<Int> = match purpose {
+    :gift(person) => [person]
+    :decoy(guard, ward) => [guard, ward]
+  }
+
+  upright.sees(pin, -0.3)
+    and sideways.sees(pin, -0.3)
+    and named.all(person => upright.sees(parade.crowd[person].position, -0.5))
 }
 
 // Whether every favor goes to the person it's meant for, if she throws no more. A new throw can

@@ -10,6 +10,7 @@ fn replay(route: Route, cues: [Cue]) -> Replay {
     if cues.first_where(cue => cue.tick == parade.ticks) is some(cue) {
       expect cue.throw.aim.length() <= 10.0 and cue.throw.aim.z == 0.0
       expect_decoy_has_worked(parade, cues, cue)
+      expect_in_view(parade, cue)
       expect parade.throw(cue.throw)
     }
 
@@ -20,6 +21,18 @@ fn replay(route: Route, cues: [Cue]) -> Replay {
   }
 
   Replay { parade, chases }
+}
+
+// These are the street's sizes on two phones, upright and on their sides, and on a laptop.
+fn expect_in_view(parade: Parade, cue: Cue) {
+  pin = parade.street.hand_at(parade.now()).on_ground() + cue.throw.aim
+  for (width, height) in [
+    (360.0, 415.0), (667.0, 247.0), (740.0, 232.0), (800.0, 232.0), (1280.0, 672.0),
+  ] {
+    camera = Camera.following(parade.street, parade.now(), width, height)
+    expect camera.sees(pin, 0.0)
+    expect width > height or camera.sees(parade.crowd[cue.purpose.catcher()].position, -0.3)
+  }
 }
 
 // When she throws to someone for whom there was a decoy, their top hat is away after that.
