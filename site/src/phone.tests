@@ -1,10 +1,13 @@
 // How a ride is laid out in a small window.
-import test_tabs { BoundingBox, BrowserTab, css, wait }
+import test_tabs { BoundingBox, BrowserTab, becomes_true, css, wait }
 import ./art/head
 import ./commentary
 import ./flight { Throw }
-import ./helpers { named_routes }
-import ./player { color_of, number_field, open_menu, pin, pixel_of, start_ride, street }
+import ./helpers { all_routes, named_routes }
+import ./planner
+import ./player {
+  color_of, empty_the_basket, number_field, open_menu, pin, pixel_of, ride, start_ride, street,
+}
 import ./routes { Route }
 import ./vector { Vector }
 
@@ -80,9 +83,9 @@ test "on a phone, the street stays put as the caption changes and empties" {
 data Scene { route: Route, seconds: F64, pin: Vector, caption: Text }
 
 // Advice that follows news of a bend and a bump is longer than any other caption.
-fn find_wordiest() -> Scene {
+fn find_wordiest(routes: [Route]) -> Scene {
   var scenes = List<Scene>()
-  for route in named_routes {
+  for route in routes {
     var parade = route.parade()
     while parade.can_throw() {
       seconds = parade.now()
@@ -102,10 +105,12 @@ fn find_wordiest() -> Scene {
   scenes.max_by(scene => scene.caption.size) else panic("no advice on a bump")
 }
 
-fn show_longest_caption(has_touch: Bool) -> BrowserTab {
-  scene = find_wordiest()
+const wordiest_number = Route.numbered(336)
+
+fn show_longest_caption(routes: [Route], has_touch: Bool) -> BrowserTab {
+  scene = find_wordiest(routes)
   tab = open_menu(has_touch: has_touch)
-  tab.click("Ride {scene.route.title()}")
+  ride(tab, scene.route)
   wait(Duration.from_ms((scene.seconds * 1000.0).round().to_int_clamped()))
   pixel = pixel_of(tab, scene.seconds, scene.pin, route: scene.route)
   tab.point_at(street, pixel.x, pixel.y)
@@ -141,7 +146,8 @@ test "in any small window, the longest caption and all the rest show whole besid
   set_time_limit(120s)
 
   // Stet's look makes buttons larger on a touch screen.
-  tab = show_longest_caption(has_touch: each(false, true))
+  routes: List<Route> = if each(false, true) { [wordiest_number] } else { named_routes }
+  tab = show_longest_caption(routes, has_touch: each(false, true))
   for (width, height) in phones {
     tab.resize(width, height)
     expect_everything_shows(tab, width, height)
@@ -187,4 +193,45 @@ test "on a phone, all five cards show whole without scrolling" {
       }
     }
   }
+}
+
+test "while watching on a phone, the street, the longest caption and both buttons show whole" {
+  set_time_limit(3m)
+  (route, has_touch) = each(
+    (Route.numbered(999), false),
+    (Route.numbered(999), true),
+    (Route.named(:grand_parade), true),
+  )
+  tab = open_menu(has_touch: has_touch)
+  ride(tab, route)
+  empty_the_basket(tab, route.favors())
+  tab.click("Show me how")
+  captions = planner.plan(route).map(cue => commentary.announce(route.parade(), cue))
+  longest = captions.max_by(caption => caption.size) else panic("no throws")
+  expect becomes_true(90s, () => tab.texts(words) == [longest])
+
+  for (width, height) in phones {
+    tab.resize(width, height)
+    for _ in ["Hold", "Go on"] {
+      parts = tab.bounding_boxes(css(".street, .caption, .ribbon, .counts div, hgroup, button"))
+      expect parts.size == 13 and tab.is_visible("Watching")
+      expect_apart_in_window(parts, width, height)
+      expect_caption_clear_of_street(tab)
+      expect not tab.overflows_horizontally(css("html, .caption, hgroup, button"))
+      expect tab.bounding_box(street).height >= 230.0
+      expect tab.bounding_boxes(css(".controls button")).all(button => button.height >= 40.0)
+      tab.press("space")
+    }
+  }
+}
+
+test "no numbered street can have a longer caption than the one that the strip is tested with" {
+  for route in all_routes[4..] {
+    expect route.places().all(it => it.name.size <= (if it.build == :child { 6 } else { 12 }))
+  }
+
+  motion =
+    "The float is doing 3.0 m/s round a right bend, and dropping off a bump, so throws fall short."
+  advice = " will grab what's meant for . Lob a decoy a few steps to one side first."
+  expect find_wordiest([wordiest_number]).caption.size == motion.size + 1 + advice.size + 12 + 6
 }

@@ -92,7 +92,9 @@ view Verdict() {
 
 // The second half of a double click on "Stop watching" can land here, and mustn't lose the picture.
 view WayOut(children: view(), on.press, ...button) {
-  <button ... on.click={if event.click_count != 2 { on.press() }}>children()</button>
+  <button ... on.click={if event.click_count != 2 { on.press() }}>
+    children()
+  </button>
 }
 
 fn save_picture() {

@@ -31,6 +31,13 @@ pub fn ride_number(tab: BrowserTab, typed: Str) {
   tab.press("enter")
 }
 
+pub fn ride(tab: BrowserTab, route: Route) {
+  match route {
+    :named(named) => tab.click("Ride {named.title}")
+    :numbered(number) => ride_number(tab, "{number}")
+  }
+}
+
 // Throws this many favors as they come, which hurries the float to the ending.
 pub fn empty_the_basket(tab: BrowserTab, favors: Int) {
   for _ in 0..2 * favors { tab.press("space") }

@@ -19,7 +19,7 @@ h1 {
 }
 
 hgroup p {
-  margin: 0;
+  margin: 3px 0 0;
   font-size: 0.8rem;
   font-weight: 700;
   line-height: 1;

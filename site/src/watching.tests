@@ -2,7 +2,7 @@
 import test_tabs { BrowserTab, css, role, wait }
 import ./commentary
 import ./planner
-import ./player { color_of, counts, empty_the_basket, open_menu, progress, street }
+import ./player { color_of, counts, empty_the_basket, open_menu, progress, ride, street }
 import ./routes { Route }
 import ./vector { up }
 
@@ -18,7 +18,7 @@ fn is_at_ending(tab: BrowserTab) -> Bool { tab.is_visible("Who got what") }
 
 fn reach_ending(route: Route) -> BrowserTab {
   tab = open_menu()
-  tab.click("Ride {route.title()}")
+  ride(tab, route)
   empty_the_basket(tab, route.favors())
   tab
 }
