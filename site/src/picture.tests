@@ -1,6 +1,6 @@
 import test_tabs { BrowserTab, becomes_true, css, role, wait }
 import ./camera { Flat }
-import ./player { counts, hex, pin, start_ride, toss_to }
+import ./player { counts, hex, open_menu, pin, ride_number, start_ride, toss_to }
 import ./png { Image }
 import ./routes { Route }
 
@@ -242,6 +242,16 @@ test "the saved file is the crowd picture of the ride that has just ended" {
   robin = seats.seats.first_where(seat => seat.person == 0) else panic("no seat")
   (x, y) = (pixel_in_file(robin.feet.x - 0.56), pixel_in_file(robin.feet.y - 1.62))
   expect first.color_at(x, y) == "#cfe8ea" and second.color_at(x, y) == "#e8384f"
+}
+
+test "Street 999's picture is saved under its name" {
+  set_time_limit(120s)
+  tab = open_menu()
+  ride_number(tab, "999")
+  wait(45s)
+  expect tab.texts(css("h1")) == ["0 of 23 pleased"]
+  _ = save(tab)
+  expect tab.downloads()[0].name == "Street 999.png"
 }
 
 test "the saved picture is the same after the seamstress has shown how" {

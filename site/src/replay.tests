@@ -1,0 +1,94 @@
+// The seamstress's throws, made again by a player with a mouse.
+import test_tabs { BrowserTab, css, open_blank_tab, wait }
+import ./planner { Cue }
+import ./player { empty_the_basket, number_field, open_menu, pixel_of, ride, street }
+import ./routes { Route }
+
+with test_tabs
+
+// Makes these throws from the start of a ride, and waits for its ending.
+fn play(tab: BrowserTab, route: Route, cues: [Cue]) {
+  var tick = 0
+  for cue in cues {
+    wait(1s * (cue.tick - tick) / 120)
+    tick = cue.tick
+    seconds = F64(tick) / 120.0
+    pin = route.street().hand_at(seconds).on_ground() + cue.throw.aim
+    pixel = pixel_of(tab, seconds, pin, route: route)
+    tab.point_at(street, pixel.x, pixel.y)
+    tab.pointer_down()
+    tab.pointer_up()
+    tab.press("{Int(cue.throw.arc) + 1}")
+    tab.press("space")
+  }
+
+  wait_for_ending(tab)
+}
+
+fn wait_for_ending(tab: BrowserTab) {
+  for _ in 0..10 {
+    if tab.is_visible("Who got what") { return }
+    wait(5s)
+  }
+
+  panic("the ride hasn't ended")
+}
+
+test "her throws win gold on Streets 1 and 3, and each number keeps its own best" {
+  set_time_limit(5m)
+  tab = open_menu()
+  tab.store(:local, "throws-from-the-float", `{"best_scores":{"thimble_lane":9}}`)
+  for (number, throws, verdict) in [
+    (1, 15, "15 of 15"), (3, 15, "15 of 15"), (2, 1, "1 of 12"), (2, 0, "0 of 12"),
+  ] {
+    route = Route.numbered(number)
+    ride(tab, route)
+    play(tab, route, planner.plan(route)[..throws])
+    expect tab.texts(css("h1")) == ["{verdict} pleased"]
+    tab.click("All streets")
+  }
+
+  tab.reload()
+  expect tab.texts(css("small"))[0] == "Best: 9 of 12" and tab.count(css(".rosette-silver")) == 1
+  expect tab.value(number_field) == "2" and tab.texts(css("small"))[4] == "Best: 1 of 12"
+  tab.type(number_field, "3")
+  expect tab.count(css(".numbered .rosette-gold")) == 1
+  tab.type(number_field, "4")
+  expect tab.texts(css("small"))[4] == "13 people, 16 favors"
+}
+
+fn open_browser(name: Str, width: Int, height: Int) -> BrowserTab {
+  tab = open_blank_tab(browser: name)
+  tab.resize(width, height)
+  tab.set_frame_rate(4)
+  tab.visit("/")
+  tab
+}
+
+// Where each person is along the ribbon, their build and their side.
+fn beads(tab: BrowserTab) -> List<Text?> {
+  List
+    .filled_by(tab.count(css(".bead")), i => css(".bead:nth-child({i + 1})"))
+    .flat_map(bead => [tab.attribute(bead, "style"), tab.attribute(bead, "class")])
+}
+
+test "Street 412 is the same on a laptop, and on a phone that comes to it from Street 411" {
+  set_time_limit(5m)
+  route = Route.numbered(412)
+  laptop = open_browser("laptop", 1280, 800)
+  ride(laptop, route)
+  crowd = beads(laptop)
+  play(laptop, route, planner.plan(route))
+  expect laptop.texts(css("h1")) == ["21 of 21 pleased"]
+  roll = laptop.texts(css("li"))
+  laptop.close()
+
+  phone = open_browser("phone", 360, 640)
+  ride(phone, :numbered(411))
+  expect beads(phone) != crowd
+  empty_the_basket(phone, Route.numbered(411).favors())
+  phone.click("On to Street 412")
+  expect beads(phone) == crowd
+  play(phone, route, planner.plan(route))
+  expect phone.texts(css("li")) == roll
+}
