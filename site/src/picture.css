@@ -11,10 +11,23 @@
   gap: 1.5rem 2rem;
 }
 
-canvas {
+.enlarge {
+  position: relative;
+  display: block;
+  flex: 0 1 auto;
   width: auto;
   min-width: 0;
   max-width: calc(100% - 20rem);
+  height: auto;
+  padding: 0;
+  border: 0;
+  cursor: zoom-in;
+}
+
+.enlarge canvas {
+  display: block;
+  width: auto;
+  max-width: 100%;
   height: auto;
   max-height: max(80dvh, 22rem);
   border-radius: 6px;
@@ -22,7 +35,7 @@ canvas {
 }
 
 @media (prefers-reduced-motion: no-preference) {
-  canvas { animation: develop 0.9s ease-out; }
+  .enlarge canvas { animation: develop 0.9s ease-out; }
 }
 
 @keyframes develop {
@@ -30,6 +43,56 @@ canvas {
     filter: brightness(3) saturate(0);
     scale: 1.04;
   }
+}
+
+.lens {
+  position: absolute;
+  right: -0.5rem;
+  bottom: -0.5rem;
+  display: flex;
+  padding: 0.35rem;
+  border: 1.5px solid var(--thread);
+  border-radius: 50%;
+  background: var(--cream);
+}
+
+.enlarged {
+  display: flex;
+  flex-direction: column;
+  gap: 0;
+  width: 100%;
+  max-width: none;
+  height: 100%;
+  max-height: none;
+  margin: 0;
+  padding: 0;
+  border: 0;
+  border-radius: 0;
+  overflow: hidden;
+}
+
+.bar {
+  margin: 0;
+  padding: 5px 0.75rem;
+  text-align: right;
+}
+
+.bar button { min-height: 40px; }
+
+.scroller {
+  flex: 1;
+  min-height: 0;
+  margin: 0;
+  overflow: auto;
+  overscroll-behavior: contain;
+  outline: none;
+}
+
+.scroller canvas {
+  display: block;
+  width: 100%;
+  max-width: none;
+  height: auto;
 }
 
 .verdict {
@@ -71,7 +134,7 @@ dd {
   text-align: right;
 }
 
-button {
+.verdict button {
   width: 100%;
   min-height: 2.6rem;
 }
@@ -103,7 +166,7 @@ h2 {
 @media (max-width: 860px) {
   .ending { padding: 0.9rem; }
   .top { flex-direction: column; }
-  canvas { max-width: 100%; }
+  .enlarge { max-width: 100%; }
 
   .verdict {
     flex: none;

@@ -1,6 +1,7 @@
 // The end of a route: the crowd picture, the score, and who got what.
 import browser
 import icons { Icon }
+import widgets/dialog
 import ./art/portrait
 import ./basket { Basket }
 import ./favors
@@ -8,9 +9,12 @@ import ./game
 import ./medals
 import ./records
 import ./rosette { Rosette }
-import ./seating
+import ./seating { Seating }
 
-const pixels = 1800
+const saved_pixels = 1800
+
+// In pixels a meter. The names are then in 15-pixel type, whose capitals are 11 high.
+const enlarged_scale = 80.0
 
 pub view Picture() {
   <div class="ending">
@@ -38,19 +42,55 @@ fn holding(basket: Basket, person: Int) -> Text {
 }
 
 view Portrait() {
-  claim before portrait.draw(title: title) { title == game.route.title() }
-
+  var is_enlarged = false
   live seats = seating.arrange(game.parade.crowd)
 
+  <button
+    class="plain enlarge"
+    aria-label="Enlarge the crowd picture"
+    on.click={@is_enlarged = true}
+  >
+    <Sampler id="portrait" seats={@seats} pixels={saved_pixels}/>
+    <span class="lens"><Icon name={icons.zoom_in}/></span>
+  </button>
+  if @is_enlarged {
+    <Enlarged seats={@seats} on.close={@is_enlarged = false}/>
+  }
+}
+
+view Enlarged(seats: Seating, on.close) {
+  width = (seats.size.x * enlarged_scale).to_int_clamped()
+
+  <dialog.Dialog class="enlarged" aria-label="The crowd picture, enlarged" on.close={on.close()}>
+    <div class="bar"><button on.click={on.close()}><Icon name={icons.x}/>"Close"</button></div>
+    <div
+      class="scroller"
+      role="group"
+      aria-label="Scroll around the picture"
+      tabindex="0"
+      autofocus
+    >
+      // It's drawn at twice its size, for a phone's sharp screen.
+      <div style.min-width="{width}px">
+        <Sampler id="enlargement" seats={seats} pixels={2 * width}/>
+      </div>
+    </div>
+  </dialog.Dialog>
+}
+
+// The picture itself, on a canvas that's this many pixels wide.
+view Sampler(id: HtmlName, seats: Seating, pixels: Int) {
+  claim before portrait.draw(title: title) { title == game.route.title() }
+
   <canvas
-    id="portrait"
+    id={id}
     width={pixels}
-    height={(F64(pixels) * @seats.size.y / @seats.size.x).to_int_clamped()}
+    height={(F64(pixels) * seats.size.y / seats.size.x).to_int_clamped()}
     role="img"
     aria-label="The crowd picture"
     on.mount={
       pen = element.get_context("2d") else return
-      portrait.draw(pen, game.route.title(), game.parade, @seats, F64(pixels))
+      portrait.draw(pen, game.route.title(), game.parade, seats, F64(pixels))
     }
   ></canvas>
 }

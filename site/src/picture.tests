@@ -266,6 +266,67 @@ test "the saved picture is the same after the seamstress has shown how" {
   expect tab.downloads()[1] == tab.downloads()[0]
 }
 
+const picture = "Enlarge the crowd picture"
+const enlarged = role(:dialog, "The crowd picture, enlarged")
+const enlargement = css("#enlargement")
+
+// From the top of a name's letters to their bottom, in the screen's pixels.
+fn height_of_ink(tab: BrowserTab, center: Flat) -> Int {
+  List.filled_by(19, i => i - 9).count(down => any across in -20..20 {
+    color = tab.color_at(enlargement, center.x + F64(across), center.y + F64(down))
+    color.r < 110
+  })
+}
+
+test "on a phone, scrolling the enlarged picture brings each of 29 names into view, large enough" {
+  set_time_limit(3m)
+  (width, height) = each((360, 640), (740, 360))
+  tab = open_menu(has_touch: true)
+  tab.set_reduced_motion(true)
+  tab.resize(width, height)
+  tab.tap("Ride Grand Parade")
+  wait(34s)
+  tab.tap(picture)
+
+  crowd = Route.named(:grand_parade).parade().crowd
+  rows = seating.arrange(crowd)
+  scale = tab.bounding_box(enlargement).width / rows.size.x
+  frame = tab.bounding_box(css(".scroller"))
+  close = tab.bounding_box("Close")
+  expect rows.seats.size == 29 and close.y >= 0.0 and close.y + close.height <= frame.y
+  expect frame.x + frame.width <= F64(width) and frame.y + frame.height <= F64(height)
+  for seat in rows.seats {
+    name = (seat.feet + Flat { y: 0.25 }) * scale
+    before = tab.bounding_box(enlargement)
+    middle = Flat { x: frame.x + frame.width / 2.0, y: frame.y + frame.height / 2.0 }
+    tab.scroll_by(css(".scroller"), before.x + name.x - middle.x, before.y + name.y - middle.y)
+
+    // The longest tag is 1.7 m across.
+    after = tab.bounding_box(enlargement)
+    expect (after.x + name.x - middle.x).abs() + 0.9 * scale <= frame.width / 2.0
+    expect (after.y + name.y - middle.y).abs() + 0.2 * scale <= frame.height / 2.0
+    if crowd[seat.person].name is "Ren" | "Bee" | "Moss" { expect height_of_ink(tab, name) >= 10 }
+  }
+
+  tab.press("escape")
+  expect not tab.is_visible(enlarged) and tab.texts(css("h1")) == ["0 of 29 pleased"]
+}
+
+test "Enter enlarges the picture and Close returns, and the saved file is unchanged" {
+  set_time_limit(120s)
+  tab = start_steady_ride()
+  wait(32s)
+  _ = save(tab)
+  small = tab.bounding_box(css("canvas"))
+  tab.press_in(picture, "enter")
+  expect tab.is_visible(enlarged) and tab.bounding_box(enlargement).width > small.width
+  expect tab.is_focused(css(".scroller"))
+  tab.click("Close")
+  expect not tab.is_visible(enlarged) and tab.is_focused(picture)
+  _ = save(tab)
+  expect tab.downloads()[1] == tab.downloads()[0]
+}
+
 // What's seen on a tag: the bare room at each end, in heights of a letter, and how many separate
 // marks each word has.
 data Lettering { margins: List<F64>, words: List<Int> }
