@@ -42,6 +42,18 @@ pub view Help(on.close) {
       "and throwing once you click or tap any button, press on the street or ride on, until the "
       "next Tab."
     </p>
+    <p>
+      <b>"Numbered streets. "</b>
+      "Type a number from 1 to 999 on the menu's last card, and press Ride. A number is the same "
+      "street for everyone, so you can compare scores. They get harder at 100, and again at 500."
+    </p>
+    <p>
+      <b>"Show me how. "</b>
+      "At any ending, the seamstress will ride that street by herself and please everyone, "
+      "stopping to show each throw. Hold (Space) stops her until you go on, and Stop watching "
+      "(Escape) returns to your ending. Your best scores and your picture stay as they were."
+    </p>
+    <p>"Press a crowd picture to enlarge it, and Close or Escape to return."</p>
     <footer><button class="primary" on.click={on.close()}>"Got it"</button></footer>
   </dialog.Dialog>
 }

@@ -51,3 +51,11 @@ test "the help says when Space presses a button, and when it goes back to throwi
     expect tab.has_text(role(:dialog, "How to play"), words)
   }
 }
+
+test "the help explains the numbered streets, and Show me how" {
+  tab = start_ride()
+  tab.press("?")
+  for words in ["a number from 1 to 999", "Show me how", "Hold (Space)", "Stop watching (Escape)"] {
+    expect tab.has_text(role(:dialog, "How to play"), words)
+  }
+}
