@@ -143,6 +143,8 @@ fn spend(seconds: F64) -> Int {
 }
 
 pub fn start_watching() {
+  claim never uses records.note
+
   if @phase != :picture { return }
   @phase = :watching(Showing(@route))
   @is_held = false
@@ -152,10 +154,15 @@ pub fn start_watching() {
 pub fn hold_or_go_on() { @is_held = not @is_held }
 
 pub fn stop_watching() {
+  claim never uses records.note
+
   if @is_watching { @phase = :picture }
 }
 
 fn watch(seconds: F64) {
+  // Her score is never taken for the player's.
+  claim never uses records.note
+
   (from, thrown, heard) = (@seen.now(), @seen.basket.thrown, @seen.news.size)
   ticks = spend(seconds)
   if edit @phase is :watching(showing) {

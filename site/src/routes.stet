@@ -37,6 +37,14 @@ pub fn Route.thread(self) -> F64 {
 }
 
 pub fn Route.favors(self) -> Size {
+  // These are the README's figures, so a slip in the table of levels can't move them too.
+  claim match self {
+    :named(_) => true
+    :numbered(1..=99) => 12 <= @crowd_size() <= 16 and result == @crowd_size() + 3
+    :numbered(100..=499) => 17 <= @crowd_size() <= 22 and result == @crowd_size() + 2
+    :numbered(_) => 23 <= @crowd_size() <= 29 and result == @crowd_size() + 1
+  }
+
   match self {
     :named(named) => named.favors
     :numbered(number) => numbered.crowd_size(number) + level_of(number).spare
