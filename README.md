@@ -61,31 +61,45 @@ These are proved, for any street and any throws:
 - **Noting a score leaves the better of it and that street's record,** and lowers no other street's. A saved score that the street couldn't have given doesn't count. That the page compares with the newest saved record, even another tab's, is only tested.
 - **Each named street is set to show less of the guide than the one before.** Drawing just that much is only tested.
 - **Every name gets a place on the street that's clear of the other names and of everyone's head and trunk,** wherever people stand. Working out the room that a name or a person takes up, and drawing the names in those places, are only tested. So is that the search for a place ends.
+- **A numbered street is set to have the people and the spare favors of its row.** That its crowd is then that large is only tested.
+- **The search for the lowest number without a gold finds it,** or finds none if all 999 have one. That the field starts there is only tested.
+- **In a shown ride, nothing moves while she's stopped, and she throws only the throw that she has been showing,** once she has shown it for 1.5 seconds. She starts with a player's street, crowd and basket. Drawing that throw, and counting the seconds on the page, are only tested.
+- **The code that starts, runs and stops a shown ride never notes a score.** That it leaves your ending and your picture alone is only tested.
 
 Tests can't read words from a canvas, so the ones that matter are proved too, as far as the calls of `felt.tag` and `draw_title`. Those two do the lettering, and aren't proved. A test measures the tags in a saved picture, to see that each is lettered to its last character. These proofs assume that Stet's page runtime behaves as its model says.
 
 - The crowd picture's title has the street's name, the score and the size of the crowd. Each sitter who is drawn has one tag, with their own name, and the counts of leftover and dropped favors are both there and are the basket's.
 - A cheer says "+1" only for news of someone newly pleased, and then gives their name. That the news matches what happened is only tested.
 
-Three things are checked as the page runs, and would panic. Everyone has to be within 10 km of the start, which the proof about pace needs. A throw's aim has to be a finite number, and a score that's noted can't be more than the street's crowd.
+Four things are checked as the page runs, and would panic. Everyone has to be within 10 km of the start, which the proof about pace needs. A throw's aim has to be a finite number, and a score that's noted can't be more than the street's crowd. A shown ride has to have a throw for everyone, and each has to be accepted.
 
-These are only tested:
+These aren't proved, but are tested on every street that they apply to, which is up to 1,003:
+
+- Every street can be won. The shown ride's throws, made at the same moments in a player's ride, are all accepted and earn gold. None has its pin more than 10 m away, they're at least a quarter second apart, there's a decoy among them, and every caption comes true. Her pin is in view at five window sizes, from a phone's to a laptop's.
+- Each numbered street fits its row of the table and the paragraph under it, and no two share a road or a crowd.
+- A number is always the same street. A test holds a fingerprint of all 999, so a change to any of them fails it. Stet says that its random numbers and its floats are the same on every machine.
+- One well-aimed toss for each person leaves at least two children out.
+
+These are only tested, on examples:
 
 - A throw inherits the float's speed, its heading and swing on a bend, and its rise or fall on a bump. The tests compare landings with ones worked out by hand.
 - Spectators take a moment to react, pick a spot near their place, keep clear of each other, and go back afterward. A decoy gets a favor past a top hat.
 - The caption's advice is about the child who is aimed at. It says to dart one only if a dart that lands 0.6 m past their feet would be theirs.
-- Everyone on every street can be pleased, and one well-aimed toss for each person leaves some children out.
+- What's typed on the fifth card is read as it's described above, and each number keeps its own best score beside those already saved.
+- Her throws on Streets 1, 3 and 412 win gold when they're made with a mouse, and on Street 412 they have the same fates on a laptop and a phone.
+- Nothing moves her pin or throws for her, Hold and the help stop her, and every way of stopping leaves the ending, the saved picture and the best scores as they were.
 - The action pauses while a throw is set, and while a dialog is open. Holding Space, a double click or an interrupted touch throws nothing, and an interrupted drag lets go of the pin. Only the arrow keys repeat when they're held.
 - Space on a button that was tabbed to presses it once, however long it's held, and spends no favor unless that button is Throw. A Tab inside a dialog doesn't count, and nor does one with Alt, Ctrl or ⌘.
 - In a window that's at most 500 pixels high or 700 wide, the caption has a strip of its own and hides none of the street, which stays put as the words change. In a larger one it lies on the street.
-- At 667 by 375, 740 by 360, 800 by 360 and 360 by 640, with or without a touch screen, the street is at least 230 pixels high. The longest caption, the counts, the ribbon and every button show whole, and the five buttons for throwing are at least 40 pixels each way.
+- At 667 by 375, 740 by 360, 800 by 360 and 360 by 640, with or without a touch screen, the street is at least 230 pixels high. The longest caption, the counts, the ribbon and every button show whole, and the five buttons for throwing are at least 40 pixels each way. The same goes for watching, with its two buttons, and the menu's five cards show whole without scrolling.
+- Scrolling the enlarged picture brings every name into view on a phone, with capitals at least 10 pixels high.
 - While people stand in their own places on a street that's at least that high, each name is just over its owner's head or under their feet. The edge of the view can still cut a name off, as it can a person.
 - The page asks before "All streets" or a reload loses a ride that has throws. The ride itself isn't saved.
 - No note is played while the sound is off, and the menu's parade stands still for someone who asks for reduced motion.
-- People are drawn where they've stepped to, reaching for a favor or holding what they caught. The guide shows 100%, 70%, 55% and 40% of a flight on the four streets. The tests sample the canvas's pixels.
+- People are drawn where they've stepped to, reaching for a favor or holding what they caught. The guide shows 100%, 70%, 55% and 40% of a flight on the four named streets. The tests sample the canvas's pixels.
 - The scoreboard, the rosette, the best scores, the crowd picture and its list show what happened. The saved file is that picture, and saving leaves the page's own as it was.
 
-Nothing checks how the music and the effects sound.
+Nothing checks how the music and the effects sound. No test times a start, either. By hand, one of the costliest shown rides took 0.2 s to plan in Chromium on a desktop processor, and making a street takes far less.
 
 ### Where the brief was silent
 
@@ -94,6 +108,9 @@ Nothing checks how the music and the effects sound.
 - People go round each other, and wait if there's no room to.
 - A dropped favor stays on the ground, and no throw is taken after the finish.
 - She can throw ten meters, before the float adds its part.
+- The fifth card asks for a number from 1 to 999 as soon as the field holds anything else, without waiting for Ride.
+- People on stilts wear top hats, but the table's guarded children are counted without them.
+- In a shown ride, a decoy is also that top hat's own favor, and it may be for someone in a deck chair. She shows as much of the guide as that street gives you. Her ride has no fanfare.
 
 ## The code
 
@@ -101,9 +118,11 @@ It's all in site/src.
 
 | Part | Files |
 |-|-|
-| The rules, with no vars or views | `basket`, `catching`, `parade` and `medals` have most of the claims above. `street`, `flight`, `spectator` and `vector` have the motion, and `routes` has the four streets |
+| The rules, with no vars or views | `basket`, `catching`, `parade` and `medals` have most of the claims above. `street`, `flight`, `spectator` and `vector` have the motion, and `routes` has the streets, which are `named` or `numbered` |
+| The numbered streets | `numbered` has the table and the roads, and `crowds` has the people. Any change to what they draw at random changes the streets |
+| The shown ride | `planner` finds the throws by trying them on a copy of the parade, and `showing` rides them |
 | The state | `game`, with `records`, and `sound`, which plays through `speaker` |
 | The views | `app`, `menu`, `stage`, `scoreboard`, `controls`, `caption`, `picture` and `help` |
 | The drawings | `art/`, placed by `camera`, `seating` and `names` |
 
-The page uses Stet's look, icons, dialogs and shortcuts. It leaves out extra/data_table, because "Who got what" is the picture's caption: a list of names in columns, with nothing to sort, filter or select. It leaves out tooltips too, and has the buttons' tips in the help. Once an arc had been clicked, any key brought up its tooltip, which then stayed over the street and took an Escape.
+The page uses Stet's look, icons, dialogs and shortcuts. It leaves out extra/data_table, because "Who got what" is the picture's caption: a list of names in columns, with nothing to sort, filter or select. It leaves out tooltips too, and has the buttons' tips in the help. Once an arc had been clicked, any key brought up its tooltip, which then stayed over the street and took an Escape. And it leaves out extra/zoomable for the enlarged picture, which has to scroll and to keep its letters 10 pixels high. That part pans by dragging, and zooms out to the whole picture.
