@@ -21,6 +21,12 @@ Pleasing half the street earns a bronze rosette, three quarters silver, and ever
 
 Space presses a button that you've reached by Tab or Shift+Tab, as Enter does. It goes back to pausing and throwing once you click or tap any button, press on the street or ride on, until the next Tab.
 
+### Scooping
+
+At the moment that a favor reaches the ground, whoever is nearest scoops it up, if they're within 0.75 m and have a free hand. That's measured along the ground, to where their feet are then. Of two who are equally near, it goes to the one whose place comes first along the street. With nobody that near, it's dropped, and someone who walks by later leaves it lying.
+
+Everyone scoops, even in a deck chair, on stilts or while chasing another favor, and it takes no time and no step. Nobody plans on it when they judge a flight. A scoop is a catch in every way, except that the caption for someone new reads "Old Fen scooped up the red heart!"
+
 ### Numbered streets
 
 Type a number from 1 to 999 on the menu's fifth card, and press Ride (Enter). Spaces round it and leading zeros are ignored, and anything else but digits is refused. The field starts at the lowest number without a gold, or else at 1. Grand Parade leads on to Street 1, and each number to the next, as far as 999.
@@ -104,6 +110,7 @@ Nothing checks how the music and the effects sound. No test times a start, eithe
 ### Where the brief was silent
 
 - Catching takes no skill. Anyone with a free hand takes a favor that passes within reach, even if they're chasing another.
+- Someone who already holds two can't scoop, however near they are. The favor goes to the nearest person within 0.75 m who has a free hand, or else is dropped.
 - Top hats chase until they hold two. Everyone else stops chasing at one, and people in deck chairs never move.
 - People go round each other, and wait if there's no room to.
 - A dropped favor stays on the ground, and no throw is taken after the finish.
