@@ -43,6 +43,8 @@ pub fn Flight.lands_at(self) -> F64 {
   @thrown_at + (rise + (rise * rise + 2.0 * gravity * @start.z).sqrt()) / gravity
 }
 
+pub fn Flight.has_landed(self, now: F64) -> Bool { @position_at(now).z <= 0.0 }
+
 pub fn Flight.landing(self) -> Vector { @position_at(@lands_at()).on_ground() }
 
 // How near a point on the ground is to the line that the favor's shadow follows.

@@ -167,12 +167,11 @@ pub fn Parade.tick(edit self) {
     is_right_chase(@crowd[person].chase, person, before, old @basket, @flights, @now())
   }
 
-  // A favor that's in the air goes to the first free hand that can reach it, and no other favor
-  // changes its fate.
+  // A favor that's in the air goes to the first free hand that can reach it, or as it lands to the
+  // nearest who can scoop it up. No other favor changes its fate.
   claim every favor, before in old @basket.fates {
     if before == :in_air {
-      point = @flights[favor].position_at(@now())
-      catching.is_fair(@crowd, @basket, @basket.fates[favor], point)
+      catching.is_fair(@crowd, @basket, @basket.fates[favor], @flights[favor], @now())
     } else {
       @basket.fates[favor] == before
     }
@@ -182,7 +181,7 @@ pub fn Parade.tick(edit self) {
   now = @now()
   airborne = @basket.favors(:in_air)
   move_crowd(edit @crowd, @basket, @flights, airborne, now)
-  catching.settle(edit @basket, @crowd, @flights.map(flight => flight.position_at(now)))
+  catching.settle(edit @basket, @crowd, @flights, now)
   report(edit @news, @basket, airborne, now)
 }
 

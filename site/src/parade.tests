@@ -108,10 +108,43 @@ test "each kind of person sets off after their own delay, and runs at their own 
   }
 }
 
-test "a favor that falls just beyond a deck chair is dropped" {
-  var parade = parade_past([standing(:seated, 0.0, 4.0)])
-  parade.aim(:lob, 0.7, 4.2)
-  parade.wait(3.0)
+test "a favor that falls just beyond a deck chair's reach is scooped up, or further off dropped" {
+  // These land 0.73 m and 0.77 m away.
+  for (ahead, fate) in [(0.7, Fate.caught(0)), (0.74, :dropped)] {
+    var parade = parade_past([standing(:seated, 0.0, 4.0)])
+    parade.aim(:lob, ahead, 4.2)
+    parade.wait(1.89)
+    expect parade.basket.fates[0] == :in_air
+    parade.wait(0.03)
+    expect parade.basket.fates[0] == fate
+  }
+}
+
+test "someone on stilts who is after a decoy scoops up a dart without breaking stride" {
+  var undisturbed = parade_past([standing(:stilts, 0.0, 4.0)])
+  undisturbed.aim(:lob, 2.0, 4.5)
+  undisturbed.wait(0.3)
+  var parade = copy undisturbed
+
+  // It lands 1.3 m from their place.
+  parade.aim(:dart, 1.3, 4.0)
+  for _ in 0..90 {
+    parade.tick()
+    undisturbed.tick()
+    expect parade.crowd == undisturbed.crowd and parade.crowd[0].chase?.favor == 0
+  }
+
+  expect parade.basket.fates[..2] == [:in_air, :caught(0)]
+}
+
+test "someone who walks up to a dropped favor leaves it lying" {
+  var parade = parade_past([standing(:stilts, 0.0, 4.0)])
+  parade.aim(:dart, 1.8, 4.0)
+  parade.wait(5.0)
+  expect parade.basket.fates[0] == :dropped
+  parade.aim(:lob, 2.4, 5.3)
+  parade.wait(1.3)
+  expect parade.crowd[0].position.distance_to(parade.flights[0].landing()) < 0.75
   expect parade.basket.fates[0] == :dropped
 }
 
