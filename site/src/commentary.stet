@@ -15,6 +15,8 @@ const just_past = 0.6
 pub fn describe(parade: Parade, news: News) -> Text {
   favor = favors.name(news.favor)
   match news.outcome {
+    :pleased(person) if parade.flights[news.favor].has_landed(news.at) =>
+      "{parade.crowd[person].name} scooped up the {favor}!"
     :pleased(person) => "{parade.crowd[person].name} caught the {favor}!"
     :repeat(person) =>
       "{parade.crowd[person].name} took the {favor} too. No point, but both hands are now full."

@@ -134,6 +134,39 @@ test "whatever the decoy, the player is told to dart one only if the child would
   }
 }
 
+// The caption for a ride's only throw, which would land midway between these people's places.
+fn caption_after(route: Route, seconds: Int, arc: Arc, names: [Str]) -> Text {
+  var parade = route.parade()
+  for _ in 0..seconds * 120 { parade.tick() }
+  var spot = Vector {}
+  for name in names {
+    spot += parade.crowd[number_of(parade, name)].home / F64(names.size)
+  }
+
+  expect parade.throw(Throw.landing_on(spot, parade.street, parade.now(), arc))
+  while not parade.is_over() { parade.tick() }
+  expect parade.news.size == 1
+  describe(parade, parade.news[0])
+}
+
+test "Robin scoops up a dart after stepping over it, and catches a toss" {
+  lane = Route.named(:thimble_lane)
+  expect caption_after(lane, 3, :dart, ["Robin"]) == "Robin scooped up the red heart!"
+  expect caption_after(lane, 3, :toss, ["Robin"]) == "Robin caught the red heart!"
+}
+
+test "Lofty Sam runs too far forward to scoop up a dart, and still takes Wren's toss" {
+  lane = Route.named(:thimble_lane)
+  expect caption_after(lane, 14, :dart, ["Lofty Sam"]) == "The red heart fell to the ground."
+  expect caption_after(lane, 14, :toss, ["Wren"]) == "Lofty Sam caught the red heart!"
+}
+
+test "Stilts Rio scoops up a dart, unless it lands nearer to Moss" {
+  grand = Route.named(:grand_parade)
+  expect caption_after(grand, 6, :dart, ["Stilts Rio"]) == "Stilts Rio scooped up the red heart!"
+  expect caption_after(grand, 8, :dart, ["Stilts Rio", "Moss"]) == "Moss scooped up the red heart!"
+}
+
 test "a shown throw is announced with its arc, and with who it's for" {
   parade = Route.named(:thimble_lane).parade()
   toss = Cue { tick: 0, throw: Throw { aim: Vector {}, arc: :toss }, purpose: :gift(0) }
