@@ -1,5 +1,6 @@
 import test_tabs { BrowserTab, css, role, wait }
-import ./player { counts, pin, start_ride }
+import ./player { counts, home_of, pin, start_ride, throw_at }
+import ./vector { Vector }
 
 with test_tabs
 
@@ -43,6 +44,39 @@ test "without a decoy Lofty Sam takes two, and only the first of them scores" {
     == "Lofty Sam took the yellow star too. No point, but both hands are now full."
   expect counts(tab) == ["1 of 12", "13", "2", "0"]
   expect tab.count(css(".bead.pleased")) == 1 and tab.count(css(".bead-tall.pleased")) == 1
+}
+
+test "Old Fen scoops up two darts, of which only the first scores, and has no hand for a third" {
+  set_time_limit(120s)
+  tab = start_ride()
+  wait(10s)
+  for (seconds, report, caught, dropped) in [
+    (10.0, "Old Fen scooped up the red heart!", 1, 0),
+    (11.0, "Old Fen took the yellow star too. No point, but both hands are now full.", 2, 0),
+    (12.0, "The teal fish fell to the ground.", 2, 1),
+  ] {
+    throw_at(tab, seconds, home_of("Old Fen"), :dart)
+    wait(1s)
+    expect caption(tab) == report
+    expect counts(tab) == ["1 of 12", "{15 - caught - dropped}", "{caught}", "{dropped}"]
+  }
+}
+
+test "Old Fen scoops up a dart from 0.6 m toward the road, but not from 1 m" {
+  set_time_limit(120s)
+  (gap, report, caught, dropped) = each(
+    (0.6, "Old Fen scooped up the red heart!", "1", "0"),
+    (1.0, "The red heart fell to the ground.", "0", "1"),
+  )
+
+  tab = start_ride()
+  wait(10s)
+  throw_at(tab, 10.0, home_of("Old Fen") + Vector { y: gap }, :dart)
+  wait(1s)
+  expect caption(tab) == report
+  wait(21s)
+  expect tab.texts(css("dd"))[1..3] == [caught, dropped]
+  expect tab.texts(css("h1")) == ["{caught} of 12 pleased"]
 }
 
 test "a miss is reported for a few seconds" {

@@ -1,6 +1,6 @@
 import test_tabs { BrowserTab, becomes_true, css, role, wait }
 import ./camera { Flat }
-import ./player { counts, hex, open_menu, pin, ride_number, start_ride, toss_to }
+import ./player { counts, hex, home_of, open_menu, pin, ride_number, start_ride, throw_at, toss_to }
 import ./png { Image }
 import ./routes { Route }
 
@@ -114,6 +114,18 @@ test "the picture, the figures and the list all show who got what" {
   expect counts(tab) == ["0 of 12", "15", "0", "0"]
   tab.reload()
   expect tab.texts(css("small"))[0] == "Best: 2 of 12"
+}
+
+test "a favor that was scooped up is held in the picture, and listed as caught" {
+  set_time_limit(120s)
+  tab = start_steady_ride()
+  wait(10s)
+  throw_at(tab, 10.0, home_of("Old Fen"), :dart)
+  wait(22s)
+  expect tab.texts(css("h1")) == ["1 of 12 pleased"]
+  expect tab.texts(css("dd")) == ["0 of 5", "1", "0", "14", "1"]
+  expect tab.texts(css("li"))[3] == "Old Fen red heart"
+  expect color_beside(tab, 3, Flat { x: -0.56, y: -1.21 }) == "#e8384f"
 }
 
 test "a ride with no throws ends with a full basket, and leads on to the next street" {

@@ -1,7 +1,7 @@
 // What the page tests have in common.
 import test_tabs { BrowserTab, TestColor, becomes_true, css, open_blank_tab, wait }
 import ./camera { Camera, Flat }
-import ./flight { Throw }
+import ./flight { Arc, Throw }
 import ./routes { Route }
 import ./vector { Vector }
 
@@ -84,13 +84,22 @@ pub fn pin(tab: BrowserTab, seconds: F64, x: F64, y: F64) {
   tab.pointer_up()
 }
 
-// Tosses a favor to land just past this person on Thimble Lane, allowing for the float's motion.
-pub fn toss_to(tab: BrowserTab, seconds: F64, name: Str) {
-  lane = Route.named(:thimble_lane).parade()
-  person = lane.crowd.first_where(spectator => spectator.name == name) else panic("no {name}")
-  hand = lane.street.hand_at(seconds).on_ground()
-  target = person.home + (person.home - hand).with_length(0.4)
-  point = hand + Throw.landing_on(target, lane.street, seconds, :toss).aim
+const lane = Route.named(:thimble_lane).parade()
+
+pub fn home_of(name: Str) -> Vector {
+  (lane.crowd.first_where(spectator => spectator.name == name) else panic("no {name}")).home
+}
+
+// Throws a favor to land on this spot of Thimble Lane, allowing for the float's motion.
+pub fn throw_at(tab: BrowserTab, seconds: F64, target: Vector, arc: Arc) {
+  point = lane.street.hand_at(seconds) + Throw.landing_on(target, lane.street, seconds, arc).aim
   pin(tab, seconds, point.x, point.y)
+  tab.press("{Int(arc) + 1}")
   tab.press("space")
+}
+
+// Tosses a favor to land just past this person on Thimble Lane.
+pub fn toss_to(tab: BrowserTab, seconds: F64, name: Str) {
+  outward = home_of(name) - lane.street.hand_at(seconds).on_ground()
+  throw_at(tab, seconds, home_of(name) + outward.with_length(0.4), :toss)
 }

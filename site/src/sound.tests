@@ -1,5 +1,5 @@
 import test_tabs { wait }
-import ./player { start_ride }
+import ./player { home_of, start_ride, throw_at }
 
 test "sound that's turned off stays off after a reload" with test_tabs {
   tab = start_ride()
@@ -32,4 +32,16 @@ test "nothing sounds while the sound is off, from the first throw to the fanfare
   tab.press("m")
   wait(1s)
   expect Speaker.play.calls.size > 0
+}
+
+test "a scoop has the three notes of a catch, and no thud" with test_tabs, Speaker = Listener {} {
+  set_time_limit(120s)
+  tab = start_ride()
+  wait(10s)
+  throw_at(tab, 10.0, home_of("Old Fen"), :dart)
+  wait(1s)
+
+  // The band and the throw are quieter than these.
+  loud = Speaker.play.calls.filter(call => call.args.note.volume > 0.1)
+  expect loud.map(call => call.args.note.pitch) == [19, 24, 28]
 }

@@ -1,6 +1,6 @@
 import test_tabs { BrowserTab, wait }
 import ./flight { Flight, Throw }
-import ./player { color_of, open_menu, pin, start_ride, toss_to }
+import ./player { color_of, counts, home_of, open_menu, pin, start_ride, throw_at, toss_to }
 import ./routes { Route }
 import ./vector { Vector }
 
@@ -69,6 +69,30 @@ test "someone who holds two shows both, and loses the ring that marks a free han
 
   expect color_of(tab, 13.0, Vector { x: 19.44, y: -4.5, z: 1.21 }) == "#e8384f"
   expect color_of(tab, 13.0, Vector { x: 20.6, y: -4.5, z: 1.21 }) == "#ffc531"
+}
+
+test "a scoop is cheered and held up, and a dropped favor is still there when Sam has walked back" {
+  set_time_limit(120s)
+  (fen, sam) = (home_of("Old Fen"), home_of("Lofty Sam"))
+  tab = start_ride()
+  wait(10s)
+  throw_at(tab, 10.0, fen, :dart)
+  wait(1s)
+
+  // This is the cheer's red tag, just above its letters.
+  expect color_of(tab, 11.0, fen + Vector { z: 2.24 }) == "#d6455d"
+  wait(2s)
+  expect color_of(tab, 13.0, fen + Vector { x: -0.56, z: 1.21 }) == "#e8384f"
+  expect color_of(tab, 13.0, fen) != "#e8384f"
+
+  wait(1s)
+  throw_at(tab, 14.0, sam, :dart)
+  wait(3s)
+  expect counts(tab) == ["1 of 12", "13", "1", "1"]
+  expect is_standing_at(tab, 17.0, sam)
+
+  // This is the yellow star, in Sam's shadow.
+  expect color_of(tab, 17.0, sam + Vector { z: -0.06 }) == "#d4a331"
 }
 
 test "the float is seen to rise over Cobble Hill's first bump" {
