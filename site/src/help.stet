@@ -26,6 +26,8 @@ pub view Help(on.close) {
     </ol>
     <p>
       "A favor goes to the first free hand that can reach it, and nobody holds more than two. "
+      "If one reaches the ground, the nearest person with a free hand scoops it up, so long as "
+      "it's within 0.75 m of their feet. "
       "You score one point for each person pleased, so a second catch adds nothing."
     </p>
     <ul class="legend" aria-label="Kinds of throw">

@@ -59,3 +59,12 @@ test "the help explains the numbered streets, and Show me how" {
     expect tab.has_text(role(:dialog, "How to play"), words)
   }
 }
+
+test "the help says who scoops up a favor" {
+  tab = start_ride()
+  tab.press("?")
+  expect tab.has_text(
+    role(:dialog, "How to play"),
+    "the nearest person with a free hand scoops it up, so long as it's within 0.75 m of their feet.",
+  )
+}
