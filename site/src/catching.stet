@@ -134,6 +134,10 @@ fn settle_one(edit basket: Basket, crowd: [Spectator], favor: Int, flight: Fligh
       none => basket.drop(favor)
     }
   }
+
+  // The decision was fair before anyone's hand filled, and so it still is.
+  prove is_fair(crowd, old basket, basket.fates[favor], flight, now)
+  proof stays_fair(crowd, old basket, basket, basket.fates[favor], flight, now)
 }
 
 // Hands only fill up, so a later catch can't make an earlier decision unfair.

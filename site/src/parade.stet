@@ -177,6 +177,19 @@ pub fn Parade.tick(edit self) {
     }
   }
 
+  // A favor that has landed is dropped, unless it goes to someone who stands within 0.75 m of it.
+  claim every favor, flight in @flights {
+    if old @basket.fates[favor] == :in_air and flight.position_at(@now()).z <= 0.0 {
+      match @basket.fates[favor] {
+        :caught(person) => if @crowd[person].position.z == 0.0 {
+          @crowd[person].position.distance_to(flight.landing()) <= 0.75
+        }
+        :dropped => true
+        :in_air | :in_basket => false
+      }
+    }
+  }
+
   @ticks += 1
   now = @now()
   airborne = @basket.favors(:in_air)

@@ -48,7 +48,12 @@ pub fn Spectator.shoulders(self) -> Vector { @position + up(@build.shoulder) }
 // How much arm they'd have to spare in touching this point. It's negative if they can't.
 pub fn Spectator.slack(self, point: Vector) -> F64 { @build.arm - @shoulders().distance_to(point) }
 
-pub fn Spectator.can_reach(self, point: Vector) -> Bool { @slack(point) >= 0.0 }
+pub fn Spectator.can_reach(self, point: Vector) -> Bool {
+  // No arm reaches the ground, so a favor that has landed can only be scooped up.
+  claim if @position.z == 0.0 and point.z <= 0.0 { not result }
+
+  @slack(point) >= 0.0
+}
 
 // Where to stand for a flight: at the earliest point of it that they can get to in time. If there's
 // none, they still try for the last point that's near enough, and arrive too late.
