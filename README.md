@@ -56,7 +56,8 @@ Press the picture, or Enter on it, to enlarge it and scroll around, with letters
 These are proved, for any street and any throws:
 
 - **Nobody holds more than two favors.**
-- **A favor goes to the first free hand that can reach it.** Time moves in ticks of 1/120 s, which the owner has judged fine enough. Hands are compared only at each tick, so one that comes within reach second in a tick can win, and a graze between two ticks is missed. After each tick, a favor that was in the air is with someone who can reach it, or else no free hand can reach it. Nobody whose hand is still free had more arm to spare than the catcher. Working out where the favor is, and how much arm someone has to spare, is only tested.
+- **A favor goes to the first free hand that can reach it.** Time moves in ticks of 1/120 s, which the owner has judged fine enough. Hands are compared only at each tick, so one that comes within reach second in a tick can win, and a graze between two ticks is missed. After each tick, a favor that was in the air is with someone who can reach it, or else no free hand can reach it. Nobody whose hand is still free had more arm to spare than someone who took it in the air. Working out where the favor is, and how much arm someone has to spare, is only tested.
+- **A favor that lands is scooped up by the nearest free hand within 0.75 m, and is dropped if there's none.** That's decided at the first tick at which it's down, from the spot where it met the ground to where people's feet are at that tick. Nobody whose hand is still free was nearer than the scooper, or as near and earlier in the crowd. Nobody who stands on the ground gets a landed favor from further off. Working out that spot and those distances is only tested, and so is that a crowd is in the order of its places.
 - **Nothing changes a flight once it's thrown,** nor the street, nor anyone's build or place. A throw moves nobody and takes no time.
 - **People in deck chairs never move, and nobody outruns their pace,** even when they're jostled. That's 1.6 m/s for a child, 2 for a grown-up, 2.8 for a top hat and 1.9 on stilts, with 0.02 mm a tick allowed for rounding. That they do get up to that pace is only tested.
 - **Someone who goes for a favor keeps to it, and to the spot that they picked, until it comes down** or they have enough. Enough is two for a top hat, on stilts or not, and one for everyone else. Anyone who wants more and isn't chasing goes for a favor if they judge one to be worth it. That judgment is only tested.
@@ -90,6 +91,7 @@ These are only tested, on examples:
 
 - A throw inherits the float's speed, its heading and swing on a bend, and its rise or fall on a bump. The tests compare landings with ones worked out by hand.
 - Spectators take a moment to react, pick a spot near their place, keep clear of each other, and go back afterward. A decoy gets a favor past a top hat.
+- A scoop has a catch's cheer and sound, and takes no step. The caption says "scooped up" for someone new, and "caught" if they took it in the air.
 - The caption's advice is about the child who is aimed at. It says to dart one only if a dart that lands 0.6 m past their feet would be theirs.
 - What's typed on the fifth card is read as it's described above, and each number keeps its own best score beside those already saved.
 - Her throws on Streets 1, 3 and 412 win gold when they're made with a mouse, and on Street 412 they have the same fates on a laptop and a phone.
