@@ -53,32 +53,38 @@ Press the picture, or Enter on it, to enlarge it and scroll around, with letters
 
 ## The rules
 
-These are proved, for any street and any throws:
+The rules in this first list are proved, for any street and any throws, with three limits that they share:
+
+- Time moves in ticks of 1/120 s, which the owner has judged fine enough, and catches are decided only at a tick. So the second hand to come within reach during a tick can win, and a graze between two ticks is missed. A scoop goes by where feet are at the first tick after the landing, which for a runner can be about 2 cm further on.
+- The measuring is only tested: where a favor is and where it lands, how far someone is from it, how much arm they have to spare, and how far the float has come.
+- It's only tested that the page gives these rules the right figures, and shows and saves their answers.
+
+The rules:
 
 - **Nobody holds more than two favors.**
-- **A favor goes to the first free hand that can reach it.** Time moves in ticks of 1/120 s, which the owner has judged fine enough. Hands are compared only at each tick, so one that comes within reach second in a tick can win, and a graze between two ticks is missed. After each tick, a favor that was in the air is with someone who can reach it, or else no free hand can reach it. Nobody whose hand is still free had more arm to spare than someone who took it in the air. Working out where the favor is, and how much arm someone has to spare, is only tested.
-- **A favor that lands is scooped up by the nearest free hand within 0.75 m, and is dropped if there's none.** That's decided at the first tick at which it's down, from the spot where it met the ground to where people's feet are at that tick. Nobody whose hand is still free was nearer than the scooper, or as near and earlier in the crowd. Nobody who stands on the ground gets a landed favor from further off. Working out that spot and those distances is only tested, and so is that a crowd is in the order of its places.
+- **A favor goes to the first free hand that can reach it.** It never flies on past a tick at which a free hand can reach it. If several can, it goes to whoever has the most arm to spare.
+- **A favor that lands is scooped up by the nearest free hand within 0.75 m, and is dropped if there's none.** A tie goes to whoever is listed first in the crowd. That the list is in order along the street is only tested.
 - **Nothing changes a flight once it's thrown,** nor the street, nor anyone's build or place. A throw moves nobody and takes no time.
-- **People in deck chairs never move, and nobody outruns their pace,** even when they're jostled. That's 1.6 m/s for a child, 2 for a grown-up, 2.8 for a top hat and 1.9 on stilts, with 0.02 mm a tick allowed for rounding. That they do get up to that pace is only tested.
-- **Someone who goes for a favor keeps to it, and to the spot that they picked, until it comes down** or they have enough. Enough is two for a top hat, on stilts or not, and one for everyone else. Anyone who wants more and isn't chasing goes for a favor if they judge one to be worth it. That judgment is only tested.
+- **People in deck chairs never move, and nobody outruns their pace,** even when they're jostled. That's 1.6 m/s for a child, 2 for a grown-up, 2.8 for a top hat and 1.9 on stilts, with 0.02 mm a tick allowed for rounding.
+- **Someone who picks a favor to chase, and a spot to meet it, doesn't change their mind until it comes down** or they have enough. Enough is two for a top hat, on stilts or not, and one for everyone else. Anyone who wants more and isn't chasing picks a favor if they judge one to be worth it. That judgment is only tested, and so is that they then run to the spot, at their pace.
 - **Each favor is caught, dropped or still in the basket** when the parade is over. Until then it may also be in the air, and those four counts always add up to the basket that she started with. A favor is dropped only when it reaches the ground, and once it's caught or dropped, it stays so. That every favor does come down is only tested.
-- **She can throw until the basket is empty or the float finishes,** and the parade is over once it has finished and nothing is in the air. Working out how far the float has come is only tested.
+- **She can throw until the basket is empty or the float finishes,** and the parade is over once it has finished and nothing is in the air.
 - **The score counts different people pleased.** A person's first catch adds one, and their second catch, a throw or a drop adds nothing.
-- **A score earns the rosette that's given above.** That the page passes it the score is only tested.
-- **Noting a score leaves the better of it and that street's record,** and lowers no other street's. A saved score that the street couldn't have given doesn't count. That the page compares with the newest saved record, even another tab's, is only tested.
-- **Each named street is set to show less of the guide than the one before.** Drawing just that much is only tested.
-- **Every name gets a place on the street that's clear of the other names and of everyone's head and trunk,** wherever people stand. Working out the room that a name or a person takes up, and drawing the names in those places, are only tested. So is that the search for a place ends.
-- **A numbered street is set to have the people and the spare favors of its row.** That its crowd is then that large is only tested.
-- **The search for the lowest number without a gold finds it,** or finds none if all 999 have one. That the field starts there is only tested.
-- **In a shown ride, nothing moves while she's stopped, and she throws only the throw that she has been showing,** once she has shown it for 1.5 seconds. She starts with a player's street, crowd and basket. Drawing that throw, and counting the seconds on the page, are only tested.
-- **The code that starts, runs and stops a shown ride never notes a score.** That it leaves your ending and your picture alone is only tested.
+- **Half the street earns bronze, three quarters silver, and everyone gold.**
+- **Recording a score keeps the better of it and that street's best,** and lowers no other street's. Reading the saved scores is only tested. That includes ignoring one that the street couldn't have given, and using a newer one from another tab.
+- **The search for the lowest number without a gold skips none,** and comes up empty only if all 999 have one. Telling whether a saved score is a gold is only tested.
+- **Each named street is set to show less of the guide than the one before.**
+- **A numbered street is set to have the people and the spare favors of its row.** That a ride then starts with that many of each is only tested.
+- **A name is put only where it was found to be clear of the other names, and of everyone's head and trunk,** wherever people stand. Working out their sizes and whether two of them overlap is only tested, and so is that a place is always found.
+- **In a shown ride, nothing moves while she's stopped, and she makes only the throw that she has been showing,** after 1.5 seconds of ticks. She starts with a player's street, crowd and basket.
+- **The code that starts, steps and stops a shown ride never records a score.** That the rest of the page leaves your best scores, your ending and your picture alone while you watch is only tested.
 
-Tests can't read words from a canvas, so the ones that matter are proved too, as far as the calls of `felt.tag` and `draw_title`. Those two do the lettering, and aren't proved. A test measures the tags in a saved picture, to see that each is lettered to its last character. These proofs assume that Stet's page runtime behaves as its model says.
+Tests can't read words from a canvas, so the wording that matters is proved too, assuming that Stet's page runtime behaves as its model says. The lettering isn't proved, and nor is that every person, count and cheer gets drawn at all. A test looks for every name and both counts in a saved picture, and measures that each is lettered to its last character.
 
-- The crowd picture's title has the street's name, the score and the size of the crowd. Each sitter who is drawn has one tag, with their own name, and the counts of leftover and dropped favors are both there and are the basket's.
+- The crowd picture's title has the street's name, the score and the size of the crowd. Each person who is drawn has one tag, with their own name. The tags for favors left in the basket and dropped have the right counts.
 - A cheer says "+1" only for news of someone newly pleased, and then gives their name. That the news matches what happened is only tested.
 
-Four things are checked as the page runs, and would panic. Everyone has to be within 10 km of the start, which the proof about pace needs. A throw's aim has to be a finite number, and a score that's noted can't be more than the street's crowd. A shown ride has to have a throw for everyone, and each has to be accepted.
+Four things are checked as the page runs, and would panic. Everyone has to be within 10 km of the start, which the proof about pace needs. A throw's aim has to be a finite number, and a score that's recorded can't be more than the street's crowd. A shown ride has to have a throw for everyone, and each has to be accepted.
 
 These aren't proved, but are tested on every street that they apply to, which is up to 1,003:
 
