@@ -23,3 +23,26 @@ One bug, in the keys. I found no lost score, wrong count or panic.
 2. **The warning about a top hat also shows for a throw that would reach the child.** On Thimble Lane, 17 seconds in, set a dart at Wren's feet. The caption says "Lofty Sam will grab what's meant for Wren. Lob a decoy a few steps to one side first." Throw it, and Wren catches it. On the named streets, 75 of 411 such warnings were wrong, for throws at a child's feet with nothing else in the air. Heeding one can cost a spare favor.
 3. **The 0.75 m for a scoop can be off by about 2 cm for someone who is moving.** Feet are taken at the tick after the landing, as README.md says, while the ticket says "at that moment". On Thimble Lane, 14 seconds in, dart one at the spot 1.4 m to the left of Lofty Sam's place and 1.1 m toward the viewer. Sam is 0.768 m from it as it lands, and scoops it up. Of 11,985 random landings, 6 were scooped from beyond 0.75 m, and 6 were dropped within it.
 4. **In a window just too large for the caption's strip, the caption still hides people.** At 720 by 510, pause Bobbin Bend at 26.5 seconds. It covers Yuki, and most of Lumi's name.
+
+## 2027-01-09, a second look, of commit df29169
+
+One new bug, in the crowd picture. The bug in the keys, above, is still there.
+
+### What I tried
+
+- **All 999 numbered streets in the released page,** one after another in one Chromium tab, on a stepped clock and with the street not painted. I rode each to its end and watched "Show me how". She pleased everyone and dropped nothing every time, my own score was unchanged, and all 999 were saved. No plan took over 0.1 s, and the script's heap stayed under 40 MB.
+- **The browser around the game:** a reset of its graphics, dark mode, forced colors, Caps Lock, the number pad, and seven windows from 320 by 568 to 2560 by 1000. Also a drag that leaves the street or is cut into by the help or a right click, presses outside a dialog, and a number left typed while the menu's parade starts over.
+- **Damaged saves.** One that's cut short, or has a score that isn't a whole number, shows no best scores at all and gives no notice. The next ending starts a new save, and the old text is kept under another key. I found no way for the game to write such a save.
+- **The captions and the camera:** the advice while a favor is already in the air, where the pin starts, and whether the pin and the people named are in view for all 22,248 shown throws, at five sizes.
+
+### Bugs
+
+1. **After the browser's graphics are reset, the crowd picture goes blank, and "Save the picture" saves an empty file.**
+   - Input: ride Thimble Lane to its ending in a Chromium that draws canvases on the GPU. Restart its GPU process, as a driver's reset does, and press "Save the picture". I ran it headless with `--enable-gpu --use-angle=swiftshader --enable-unsafe-swiftshader --enable-gpu-rasterization --ignore-gpu-blocklist`, and sent the DevTools command `Browser.crashGpuProcess`.
+   - Right answer: the picture is shown and saved, since the browser gives the canvas back and the ride is still known. SPEC.md says that the route ends with a crowd picture, and README.md that "the saved file is that picture". The street does come back from the same reset.
+   - What it did: the frame stayed empty, and "Thimble Lane.png" was 1800 by 1302 wholly transparent pixels, with no warning. Waiting and resizing didn't help. The enlarged picture was drawn properly, but the file saved after that was still empty. Going to "Show me how" and back restores it, but a player who rides on has lost the picture.
+
+### For the owner to decide
+
+1. **The caption says to dart one to a child whose dart is already on its way.** On Thimble Lane, 14 seconds in, lob a decoy at the spot 2 m before Lofty Sam's place. At 14.75 seconds, dart one 0.6 m past Wren's feet. At 15, pause and aim there again. The caption still says "Now dart one just past Wren's feet!", though Wren catches the first dart without it, so obeying spends a favor for no point. On the first 104 streets, it said so 0.15 seconds after 364 of the seamstress's 376 darts to a child. The hardest streets have only one favor to spare.
+2. **On an upright phone, "Pause and aim" can put the pin out of sight.** At 360 by 640, start Thimble Lane and tap it within half a second. The caption says "Drag the blue pin", and there's no pin on the screen. With nobody yet pleased, that's so at 5 to 9% of the moments on each named street. A press on the street brings the pin back.
