@@ -6,7 +6,7 @@ import ./flight { Throw }
 import ./helpers { all_routes, named_routes }
 import ./planner
 import ./player {
-  color_of, empty_the_basket, number_field, open_menu, pin, pixel_of, ride, start_ride, street,
+  color_of, empty_the_basket, is_inside, number_field, open_menu, pin, pixel_of, ride, start_ride, street,
 }
 import ./routes { Route }
 import ./vector { Vector }
@@ -15,13 +15,6 @@ with test_tabs
 
 const phones = [(667, 375), (740, 360), (800, 360), (360, 640)]
 const words = css(".caption span")
-
-fn is_inside(inner: BoundingBox, outer: BoundingBox) -> Bool {
-  inner.x >= outer.x
-    and inner.x + inner.width <= outer.x + outer.width
-    and inner.y >= outer.y
-    and inner.y + inner.height <= outer.y + outer.height
-}
 
 fn expect_caption_clear_of_street(tab: BrowserTab) {
   expect is_inside(tab.bounding_box(words), tab.bounding_box(css(".caption")))

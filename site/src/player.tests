@@ -1,5 +1,5 @@
 // What the page tests have in common.
-import test_tabs { BrowserTab, TestColor, becomes_true, css, open_blank_tab, wait }
+import test_tabs { BoundingBox, BrowserTab, TestColor, becomes_true, css, open_blank_tab, wait }
 import ./camera { Camera, Flat }
 import ./flight { Arc, Throw }
 import ./routes { Route }
@@ -48,6 +48,13 @@ pub fn empty_the_basket(tab: BrowserTab, favors: Int) {
 pub fn counts(tab: BrowserTab) -> List<Text> { tab.texts(css(".counts dd")) }
 
 pub fn progress(tab: BrowserTab) -> Text? { tab.attribute(css(".ribbon"), "aria-valuenow") }
+
+pub fn is_inside(inner: BoundingBox, outer: BoundingBox) -> Bool {
+  inner.x >= outer.x
+    and inner.x + inner.width <= outer.x + outer.width
+    and inner.y >= outer.y
+    and inner.y + inner.height <= outer.y + outer.height
+}
 
 // Where a point of the street is on the canvas, this long into the ride.
 pub fn pixel_of(
