@@ -49,6 +49,8 @@ Every ending has "Show me how". The seamstress rides that street by herself, the
 
 ### The crowd picture
 
+The ending opens with the whole picture and the score in view, after your ride and after hers. The picture is shown smaller if the window needs that, and a stray Space presses nothing and doesn't scroll it away.
+
 Press the picture, or Enter on it, to enlarge it and scroll around, with letters at least 10 pixels high. "Close" or Escape returns. The saved file is the same either way.
 
 ## The rules
@@ -106,6 +108,7 @@ These are only tested, on examples:
 - Space on a button that was tabbed to presses it once, however long it's held, and spends no favor unless that button is Throw. A Tab inside a dialog doesn't count, and nor does one with Alt, Ctrl or ⌘.
 - In a window that's at most 500 pixels high or 700 wide, the caption has a strip of its own and hides none of the street, which stays put as the words change. In a larger one it lies on the street.
 - At 667 by 375, 740 by 360, 800 by 360 and 360 by 640, with or without a touch screen, the street is at least 230 pixels high. The longest caption, the counts, the ribbon and every button show whole, and the five buttons for throwing are at least 40 pixels each way. The same goes for watching, with its two buttons, and the menu's five cards show whole without scrolling.
+- The ending opens on the whole picture and the score, on three streets at seven sizes, and every button can be scrolled to. The widest and the tallest of all the pictures fit with the score in windows from 320 by 430 and 480 by 240 up to 1920 by 1180.
 - Scrolling the enlarged picture brings every name into view on a phone, with capitals at least 10 pixels high.
 - While people stand in their own places on a street that's at least that high, each name is just over its owner's head or under their feet. The edge of the view can still cut a name off, as it can a person.
 - The page asks before "All streets" or a reload loses a ride that has throws. The ride itself isn't saved.

@@ -63,8 +63,8 @@ fn shape_of(route: Route) -> F64 {
 
 // From the smallest phone's window, less its browser's bars, to a laptop's. They're on both sides
 // of each size at which the layout changes.
-const widths = [320, 360, 430, 480, 568, 640, 700, 701, 768, 860, 861, 932, 1024, 1366, 1920]
-const heights = [240, 280, 320, 360, 430, 500, 501, 560, 614, 615, 650, 768, 932, 1180]
+const widths = [320, 360, 430, 480, 568, 667, 768, 860, 861, 932, 1024, 1366, 1920]
+const heights = [240, 280, 320, 360, 430, 500, 560, 661, 662, 768, 932, 1180]
 
 test "in any window, the widest picture and the tallest show whole and in shape, beside the score" {
   set_time_limit(3m)
@@ -100,4 +100,17 @@ test "a stray Space leaves the picture in view" {
     tab.press("space")
     expect tab.bounding_box(picture) == before
   }
+}
+
+test "a double click on Stop watching doesn't go on to enlarge the picture that opens under it" {
+  set_time_limit(120s)
+  tab = open_menu()
+  tab.resize(740, 360)
+  ride(tab, :named(:thimble_lane))
+  empty_the_basket(tab, 15)
+  ending = tab.screen()
+  tab.click("Show me how")
+  button = tab.bounding_box("Stop watching")
+  tab.double_click("Stop watching")
+  expect tab.screen() == ending and tab.bounding_box(picture).overlaps(button)
 }

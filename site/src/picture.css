@@ -1,7 +1,9 @@
 .ending {
+  --margin: 1.5rem;
+  --room-for-picture: calc(100dvh - 2 * var(--margin));
   max-width: 84rem;
   margin: 0 auto;
-  padding: 1.5rem;
+  padding: var(--margin);
 }
 
 .top {
@@ -15,9 +17,10 @@
   position: relative;
   display: block;
   flex: 0 1 auto;
+  /* The verdict beside it can be taller than the window. */
+  align-self: start;
   width: auto;
   min-width: 0;
-  max-width: calc(100% - 20rem);
   height: auto;
   padding: 0;
   border: 0;
@@ -29,7 +32,7 @@
   width: auto;
   max-width: 100%;
   height: auto;
-  max-height: max(80dvh, 22rem);
+  max-height: min(max(80dvh, 22rem), var(--room-for-picture));
   border-radius: 6px;
   box-shadow: 0 8px 24px rgb(59 43 58 / 0.3);
 }
@@ -164,9 +167,20 @@ h2 {
 }
 
 @media (max-width: 860px) {
-  .ending { padding: 0.9rem; }
+  .ending { --margin: 0.9rem; }
+  .top { gap: 1.5rem; }
+  .verdict { flex-basis: 14rem; }
+}
+
+/* The verdict goes under the picture, which leaves room for the rosette and the score. */
+@media (max-width: 860px) and (max-aspect-ratio: 13 / 10) {
+  .ending { --room-for-picture: calc(100dvh - 12rem); }
   .top { flex-direction: column; }
-  .enlarge { max-width: 100%; }
+
+  .enlarge {
+    align-self: center;
+    max-width: 100%;
+  }
 
   .verdict {
     flex: none;

@@ -103,8 +103,11 @@ view Verdict() {
 
   <section class="verdict">
     <Rosette medal={@medal}/>
-    // The focus goes here and not to a button, in case the player is still pressing Space.
-    <h1 tabindex="-1" autofocus>"{@score} of {game.parade.crowd.size} pleased"</h1>
+    // The focus goes here and not to a button, in case the player is still pressing Space. That
+    // mustn't scroll the picture away, either.
+    <h1 tabindex="-1" autofocus on.keydown.space.prevent={}>
+      "{@score} of {game.parade.crowd.size} pleased"
+    </h1>
     <p>{@medal.verdict}</p>
     <dl>
       <dt>"Children pleased"</dt>
