@@ -1,5 +1,6 @@
 import test_tabs { BrowserTab, css, role, wait }
-import ./player { counts, home_of, pin, start_ride, throw_at }
+import ./flight { Arc }
+import ./player { aim_at, before, counts, home_of, past, pin, start_ride, throw_at }
 import ./vector { Vector }
 
 with test_tabs
@@ -88,4 +89,49 @@ test "a miss is reported for a few seconds" {
   expect caption(tab) == "The red heart fell to the ground."
   wait(3s)
   expect caption(tab) == ""
+}
+
+const warning =
+  "Lofty Sam will grab what's meant for Wren. Lob a decoy a few steps to one side first."
+
+test "once a dart is on its way to Wren, the caption says so and doesn't ask for another" {
+  set_time_limit(120s)
+  tab = start_ride()
+  wait(14s)
+  throw_at(tab, 14.0, before("Lofty Sam", 2.0), :lob)
+  wait(750ms)
+  aim_at(tab, 14.75, past("Wren", 14.75, 0.6), :dart)
+  expect caption(tab)
+    .ends_with(". Lofty Sam has gone for the decoy. Now dart one just past Wren's feet!")
+  tab.click("Throw")
+  wait(250ms)
+  aim_at(tab, 15.0, past("Wren", 15.0, 0.6), :dart)
+  expect caption(tab).ends_with(". A favor is already on its way to Wren.")
+  tab.click("Ride on")
+  wait(18s)
+  expect tab.texts(css("li")).has("Wren yellow star")
+}
+
+test "there's a warning for the toss that Lofty Sam grabs, and none for the dart that Wren catches" {
+  set_time_limit(120s)
+  (arc, catcher) = each((Arc.toss, "Lofty Sam"), (Arc.dart, "Wren"))
+  tab = start_ride()
+  wait(17s)
+  aim_at(tab, 17.0, home_of("Wren"), arc)
+  expect caption(tab).ends_with(warning) == (catcher == "Lofty Sam")
+  expect caption(tab).contains("Lofty Sam") == (catcher == "Lofty Sam")
+  tab.click("Throw")
+  wait(1500ms)
+  expect caption(tab) == "{catcher} caught the red heart!"
+}
+
+test "a toss that was meant for Wren, but will be Lofty Sam's, isn't on its way to Wren" {
+  set_time_limit(120s)
+  tab = start_ride()
+  wait(14s)
+  throw_at(tab, 14.0, home_of("Wren"), :toss)
+  wait(250ms)
+  aim_at(tab, 14.25, past("Wren", 14.25, 0.6), :dart)
+  expect caption(tab)
+    .ends_with(". Lofty Sam is after a favor, but a dart wouldn't get to Wren just now.")
 }

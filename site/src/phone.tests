@@ -6,7 +6,8 @@ import ./flight { Throw }
 import ./helpers { all_routes, named_routes }
 import ./planner
 import ./player {
-  color_of, empty_the_basket, is_inside, number_field, open_menu, pin, pixel_of, ride, start_ride, street,
+  color_of, empty_the_basket, is_inside, number_field, open_menu, pin, pixel_of, ride, start_ride,
+  street,
 }
 import ./routes { Route }
 import ./vector { Vector }

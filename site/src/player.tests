@@ -97,16 +97,32 @@ pub fn home_of(name: Str) -> Vector {
   (lane.crowd.first_where(spectator => spectator.name == name) else panic("no {name}")).home
 }
 
-// Throws a favor to land on this spot of Thimble Lane, allowing for the float's motion.
-pub fn throw_at(tab: BrowserTab, seconds: F64, target: Vector, arc: Arc) {
+// The spot that's this many meters before someone's place, along Thimble Lane.
+pub fn before(name: Str, meters: F64) -> Vector {
+  places = Route.named(:thimble_lane).places()
+  place = places.first_where(place => place.name == name) else panic("no {name}")
+  lane.street.pose_at(place.along - meters).offset(right: place.side)
+}
+
+// The spot that's this many meters past someone's place, as the seamstress sees it then.
+pub fn past(name: Str, seconds: F64, meters: F64) -> Vector {
+  outward = home_of(name) - lane.street.hand_at(seconds).on_ground()
+  home_of(name) + outward.with_length(meters)
+}
+
+// Sets a throw to land on this spot of Thimble Lane, allowing for the float's motion.
+pub fn aim_at(tab: BrowserTab, seconds: F64, target: Vector, arc: Arc) {
   point = lane.street.hand_at(seconds) + Throw.landing_on(target, lane.street, seconds, arc).aim
   pin(tab, seconds, point.x, point.y)
   tab.press("{Int(arc) + 1}")
+}
+
+pub fn throw_at(tab: BrowserTab, seconds: F64, target: Vector, arc: Arc) {
+  aim_at(tab, seconds, target, arc)
   tab.press("space")
 }
 
 // Tosses a favor to land just past this person on Thimble Lane.
 pub fn toss_to(tab: BrowserTab, seconds: F64, name: Str) {
-  outward = home_of(name) - lane.street.hand_at(seconds).on_ground()
-  throw_at(tab, seconds, home_of(name) + outward.with_length(0.4), :toss)
+  throw_at(tab, seconds, past(name, seconds, 0.4), :toss)
 }
