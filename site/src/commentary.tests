@@ -1,3 +1,4 @@
+import random
 import ./flight { Arc }
 import ./helpers { all_routes }
 import ./routes { Route }
@@ -132,6 +133,80 @@ test "whatever the decoy, the player is told to dart one only if the child would
   if (advice(parade, dart) else "").contains("Now dart one just past {child.name}'s feet") {
     expect catcher_of(parade, dart) == child.name
   }
+}
+
+test "a favor that Wren will scoop up gets no warning, and is then on its way" {
+  var parade = Route.named(:thimble_lane).parade()
+  for _ in 0..17 * 120 { parade.tick() }
+  dart = throw_past(parade, "Wren", -0.3, :dart)
+  expect advice(parade, dart) is none
+  expect parade.throw(dart)
+  expect advice(parade, dart) == "A favor is already on its way to Wren."
+  while parade.news.is_empty() { parade.tick() }
+  expect describe(parade, parade.news[0]) == "Wren scooped up the red heart!"
+}
+
+type Tip = silent | on_its_way | dart_now | warning
+
+fn tip_about(child: Str, words: Text?) -> Tip {
+  said = words else return :silent
+  if said == "A favor is already on its way to {child}." { return :on_its_way }
+  if said.ends_with("Now dart one just past {child}'s feet!") { return :dart_now }
+  expect said.contains(" will grab what's meant for {child}. ")
+    or said.ends_with(" a dart wouldn't get to {child} just now.")
+  :warning
+}
+
+// What the player should be told, going by what really happens next.
+fn right_tip(parade: Parade, child: Int, plan: Throw) -> Tip {
+  name = parade.crowd[child].name
+  guards = guards_of(parade, child)
+  if guards.is_empty() { return :silent }
+
+  var left_alone = parade
+  for _ in 0..4 * 120 { left_alone.tick() }
+  expect not left_alone.basket.fates.has(:in_air)
+  if left_alone.basket.is_pleased(child) { return :on_its_way }
+
+  is_lured = guards.any(guard => parade.crowd[guard].chase is not none)
+  if is_lured and catcher_of(parade, throw_past(parade, name, 0.6, :dart)) == name {
+    return :dart_now
+  }
+
+  if catcher_of(parade, plan) == name { :silent } else { :warning }
+}
+
+// Half of these land within a step of the child, and the rest as far off as a decoy.
+fn draw_throw(edit rng: random.Rng, parade: Parade, child: Int) -> Throw {
+  spread = if rng.below(2) == 0 { 1.6 } else { 5.0 }
+  offset = Vector { x: rng.float() - 0.5, y: rng.float() - 0.5 } * spread
+  spot = parade.crowd[child].home + offset
+  Throw.landing_on(spot, parade.street, parade.now(), Arc.all[rng.below(3)])
+}
+
+test "whatever is in the air and however the throw is set, the advice fits what would happen" {
+  set_time_limit(3m)
+  var rng = random.new(1), seen = Map<Tip, Int>()
+  for _ in 0..1500 {
+    route = all_routes[rng.below(if rng.below(4) == 0 { 4 } else { all_routes.size })]
+    start = route.parade()
+    guarded = start.children().filter(child => not guards_of(start, child).is_empty())
+    target = guarded[rng.below(guarded.size)]
+    var parade = approaching(route, start.crowd[target].name)
+    for _ in 0..rng.below(4) {
+      _ = parade.throw(draw_throw(edit rng, parade, target))
+      for _ in 0..rng.below(90) { parade.tick() }
+    }
+
+    if not parade.can_throw() { continue }
+    plan = draw_throw(edit rng, parade, target)
+    child = child_near(parade, Flight(parade.street, parade.now(), plan).landing()) else continue
+    tip = tip_about(parade.crowd[child].name, advice(parade, plan))
+    expect tip == right_tip(parade, child, plan)
+    seen.get_or_insert(tip, 0) += 1
+  }
+
+  expect Tip.all.all(tip => (seen.get(tip) else 0) >= 20)
 }
 
 // The caption for a ride's only throw, which would land midway between these people's places.
