@@ -17,6 +17,8 @@ It's a web page, written in Stet and drawn on a 2D canvas. Stet's pages are expe
 
 To get past a top hat, lob a decoy a few steps to one side, pause again once they've gone for it, and dart a favor to the child. Or fill both their hands, if you can spare a favor.
 
+While you aim near a child whom a top hat guards, the caption gives advice. If a favor that's in the air will be that child's, it says "A favor is already on its way to Wren." Otherwise it may say to dart one or warn you of the top hat, but it gives no warning if the throw as it's set would be the child's. A scoop counts for both.
+
 Pleasing half the street earns a bronze rosette, three quarters silver, and everyone gold. The browser keeps your best score on each street. During a ride, M turns the sound off, and ? shows the help.
 
 Space presses a button that you've reached by Tab or Shift+Tab, as Enter does. It goes back to pausing and throwing once you click or tap any button, press on the street or ride on, until the next Tab.
@@ -100,7 +102,7 @@ These are only tested, on examples:
 - A throw inherits the float's speed, its heading and swing on a bend, and its rise or fall on a bump. The tests compare landings with ones worked out by hand.
 - Spectators take a moment to react, pick a spot near their place, keep clear of each other, and go back afterward. A decoy gets a favor past a top hat.
 - A scoop has a catch's cheer and sound, and takes no step. The caption says "scooped up" for someone new, and "caught" if they took it in the air.
-- The caption's advice is about the child who is aimed at. It says to dart one only if a dart that lands 0.6 m past their feet would be theirs.
+- The caption's advice is about the child who is aimed at. It says to dart one only if a dart that lands 0.6 m past their feet would be theirs, and nothing in the air will be. It never warns of a throw that they would get. A test compares it with what really happens in 1,500 drawn cases.
 - What's typed on the fifth card is read as it's described above, and each number keeps its own best score beside those already saved.
 - Her throws on Streets 1, 3 and 412 win gold when they're made with a mouse, and on Street 412 they have the same fates on a laptop and a phone.
 - Nothing moves her pin or throws for her, Hold and the help stop her, and every way of stopping leaves the ending, the saved picture and the best scores as they were.

@@ -10,10 +10,19 @@ live words = match game.phase {
   else => while_riding()
 }
 
+// A tip plays the parade forward, so it's kept for as long as the pin stays near the same child.
+live child: Int? = if game.phase == :aiming {
+  commentary.child_aimed_at(game.parade, game.plan)
+} else {
+  none
+}
+
+live tip = if @child is some(child) { commentary.tip_about(game.parade, child) } else { none }
+
 fn while_aiming() -> Text {
   parade = game.parade
   motion = commentary.motion(parade.street, parade.now())
-  if commentary.advice(parade, game.plan) is some(advice) { return "{motion} {advice}" }
+  if @tip?.advice(parade, game.plan) is some(advice) { return "{motion} {advice}" }
   if parade.basket.thrown >= 2 { return motion }
   "{motion} Drag the blue pin, allow for the drift that the gold beads show, and press Throw."
 }

@@ -46,33 +46,46 @@ pub fn motion(street: Street, now: F64) -> Text {
   words + "."
 }
 
-// A tip for someone who is setting this throw, if it would come down near a child who is guarded.
-pub fn advice(parade: Parade, plan: Throw) -> Text? {
-  person = try child_near(parade, Flight(parade.street, parade.now(), plan).landing())
-  child = parade.crowd[person]
-  guards = guards_of(parade, person)
-  if guards.is_empty() { return none }
-
-  // Of two guards, the one to name is whoever would take a dart, or else one who has been lured.
-  catcher = dart_catcher(parade, child.position)
-  guard = parade.crowd[try guards.min_by(it => (catcher != it, parade.crowd[it].chase is none))]
-  if guard.chase is none {
-    return "{guard.name} will grab what's meant for {child.name}. Lob a decoy a few steps to one side first."
-  }
-
-  if catcher != person {
-    return "{guard.name} is after a favor, but a dart wouldn't get to {child.name} just now."
-  }
-
-  "{guard.name} has gone for the decoy. Now dart one just past {child.name}'s feet!"
-}
-
-// The nearest child who has no favor, if there's one within a few steps.
-fn child_near(parade: Parade, point: Vector) -> Int? {
+// The nearest child who has no favor, if this throw would come down within a few steps of one.
+pub fn child_aimed_at(parade: Parade, plan: Throw) -> Int? {
+  point = Flight(parade.street, parade.now(), plan).landing()
   parade.children()
     .filter(child => not parade.basket.is_pleased(child))
     .filter(child => parade.crowd[child].home.distance_to(point) <= 3.0)
     .min_by(child => parade.crowd[child].home.distance_to(point))
+}
+
+// What there is to say about a guarded child, wherever the pin is.
+pub type Tip { child: Int, words: Text, is_warning: Bool = false }
+
+pub fn tip_about(parade: Parade, child: Int) -> Tip? {
+  name = parade.crowd[child].name
+  guards = guards_of(parade, child)
+  if guards.is_empty() { return none }
+  if is_about_to_get_one(parade, child) {
+    return Tip { child, words: "A favor is already on its way to {name}." }
+  }
+
+  // Of two guards, the one to name is whoever would take a dart, or else one who has been lured.
+  catcher = taker_of(parade, dart_past(parade, parade.crowd[child].position))
+  guard = parade.crowd[try guards.min_by(it => (catcher != it, parade.crowd[it].chase is none))]
+  if guard.chase is none {
+    words =
+      "{guard.name} will grab what's meant for {name}. Lob a decoy a few steps to one side first."
+    return Tip { child, words, is_warning: true }
+  }
+
+  if catcher != child {
+    words = "{guard.name} is after a favor, but a dart wouldn't get to {name} just now."
+    return Tip { child, words, is_warning: true }
+  }
+
+  Tip { child, words: "{guard.name} has gone for the decoy. Now dart one just past {name}'s feet!" }
+}
+
+// Nobody is warned off a throw that the child would get.
+pub fn Tip.advice(self, parade: Parade, plan: Throw) -> Text? {
+  if @is_warning and taker_of(parade, plan) == @child { none } else { @words }
 }
 
 fn guards_of(parade: Parade, child: Int) -> List<Int> {
@@ -83,12 +96,21 @@ fn guards_of(parade: Parade, child: Int) -> List<Int> {
   })
 }
 
-// Who would get a dart that's thrown just past these feet. It's tried on a copy of the parade.
-fn dart_catcher(take parade: Parade, feet: Vector) -> Int? {
+fn dart_past(parade: Parade, feet: Vector) -> Throw {
   outward = feet - parade.street.hand_at(parade.now()).on_ground()
-  dart = Throw.landing_on(feet + outward.with_length(just_past), parade.street, parade.now(), :dart)
+  Throw.landing_on(feet + outward.with_length(just_past), parade.street, parade.now(), :dart)
+}
+
+// Who would get this throw, if it were made now. It's tried on a copy of the parade.
+fn taker_of(take parade: Parade, throw: Throw) -> Int? {
   favor = parade.basket.thrown
-  if not parade.throw(dart) { return none }
+  if not parade.throw(throw) { return none }
   while parade.basket.fates[favor] == :in_air { parade.tick() }
   if parade.basket.fates[favor] is :caught(person) { person } else { none }
+}
+
+// Whether this child, who has no favor yet, will get one if nothing more is thrown.
+fn is_about_to_get_one(take parade: Parade, child: Int) -> Bool {
+  while parade.basket.fates.has(:in_air) { parade.tick() }
+  parade.basket.is_pleased(child)
 }

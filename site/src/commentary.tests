@@ -1,6 +1,6 @@
 import random
 import ./flight { Arc }
-import ./helpers { all_routes }
+import ./helpers { advice, all_routes }
 import ./routes { Route }
 import ./spectator { Build }
 import ./street { Stretch }
@@ -146,9 +146,9 @@ test "a favor that Wren will scoop up gets no warning, and is then on its way" {
   expect describe(parade, parade.news[0]) == "Wren scooped up the red heart!"
 }
 
-type Tip = silent | on_its_way | dart_now | warning
+type Kind = silent | on_its_way | dart_now | warning
 
-fn tip_about(child: Str, words: Text?) -> Tip {
+fn kind_of(child: Str, words: Text?) -> Kind {
   said = words else return :silent
   if said == "A favor is already on its way to {child}." { return :on_its_way }
   if said.ends_with("Now dart one just past {child}'s feet!") { return :dart_now }
@@ -158,7 +158,7 @@ fn tip_about(child: Str, words: Text?) -> Tip {
 }
 
 // What the player should be told, going by what really happens next.
-fn right_tip(parade: Parade, child: Int, plan: Throw) -> Tip {
+fn right_kind(parade: Parade, child: Int, plan: Throw) -> Kind {
   name = parade.crowd[child].name
   guards = guards_of(parade, child)
   if guards.is_empty() { return :silent }
@@ -186,7 +186,7 @@ fn draw_throw(edit rng: random.Rng, parade: Parade, child: Int) -> Throw {
 
 test "whatever is in the air and however the throw is set, the advice fits what would happen" {
   set_time_limit(3m)
-  var rng = random.new(1), seen = Map<Tip, Int>()
+  var rng = random.new(1), seen = Map<Kind, Int>()
   for _ in 0..1500 {
     route = all_routes[rng.below(if rng.below(4) == 0 { 4 } else { all_routes.size })]
     start = route.parade()
@@ -200,13 +200,13 @@ test "whatever is in the air and however the throw is set, the advice fits what 
 
     if not parade.can_throw() { continue }
     plan = draw_throw(edit rng, parade, target)
-    child = child_near(parade, Flight(parade.street, parade.now(), plan).landing()) else continue
-    tip = tip_about(parade.crowd[child].name, advice(parade, plan))
-    expect tip == right_tip(parade, child, plan)
-    seen.get_or_insert(tip, 0) += 1
+    child = child_aimed_at(parade, plan) else continue
+    kind = kind_of(parade.crowd[child].name, advice(parade, plan))
+    expect kind == right_kind(parade, child, plan)
+    seen.get_or_insert(kind, 0) += 1
   }
 
-  expect Tip.all.all(tip => (seen.get(tip) else 0) >= 20)
+  expect Kind.all.all(kind => (seen.get(kind) else 0) >= 20)
 }
 
 // The caption for a ride's only throw, which would land midway between these people's places.

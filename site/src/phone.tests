@@ -87,7 +87,7 @@ fn find_wordiest(routes: [Route]) -> Scene {
       for child in parade.children() {
         plan = Throw.landing_on(parade.crowd[child].home, parade.street, seconds, :toss)
         if not motion.contains("bump") or plan.aim.length() > 9.0 { continue }
-        advice = commentary.advice(parade, plan) else continue
+        advice = helpers.advice(parade, plan) else continue
         point = parade.street.hand_at(seconds).on_ground() + plan.aim
         scenes.push(Scene { route, seconds, pin: point, caption: "{motion} {advice}" })
       }
@@ -99,7 +99,7 @@ fn find_wordiest(routes: [Route]) -> Scene {
   scenes.max_by(scene => scene.caption.size) else panic("no advice on a bump")
 }
 
-const wordiest_number = Route.numbered(336)
+const wordiest_number = Route.numbered(637)
 
 fn show_longest_caption(routes: [Route], has_touch: Bool) -> BrowserTab {
   scene = find_wordiest(routes)
