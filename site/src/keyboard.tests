@@ -163,3 +163,28 @@ test "Space presses a button that Tab reached from outside the page" {
   tab.press("space")
   expect arc(tab) == "Lob" and counts(tab)[1] == "14"
 }
+
+test "after riding on with Escape, Space pauses and doesn't press the button that was tabbed to" {
+  (stops, button) = each((2, "Lob"), (7, "All streets"))
+  tab = start_ride()
+  tab.press("space")
+  for _ in 0..stops { tab.press("shift+tab") }
+  expect tab.is_focused(button)
+  tab.press("escape")
+  tab.press("space")
+  expect tab.is_visible("Throw") and arc(tab) == "Toss" and counts(tab)[1] == "15"
+}
+
+test "an Escape that only closes a dialog leaves Space with the button that was tabbed to" {
+  tab = start_ride()
+  tab.press("space")
+  tab_to(tab, "Lob")
+  for key in ["?", "escape", "space"] { tab.press(key) }
+  expect tab.is_visible("Throw") and arc(tab) == "Lob" and counts(tab)[1] == "15"
+
+  tab_to(tab, "Throw", key: "tab")
+  for key in ["space", "space"] { tab.press(key) }
+  tab_to(tab, "All streets")
+  for key in ["space", "escape", "space"] { tab.press(key) }
+  expect tab.is_visible("Leave the parade?")
+}
