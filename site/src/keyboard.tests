@@ -188,3 +188,28 @@ test "an Escape that only closes a dialog leaves Space with the button that was 
   for key in ["space", "escape", "space"] { tab.press(key) }
   expect tab.is_visible("Leave the parade?")
 }
+
+type WayOn = escape | click | tap | space | enter | screen_reader
+
+test "whichever button was tabbed to, and however I ride on, Space then pauses and throws" {
+  set_time_limit(3m)
+  way = each(WayOn.all)
+  tab = start_ride()
+  for stops in 0..8 {
+    tab.press("space")
+    tab_to(tab, "Throw", key: "tab")
+    for _ in 0..stops { tab.press("shift+tab") }
+    if way is :space | :enter { tab_to(tab, "Ride on") }
+    match way {
+      :escape | :space | :enter => tab.press(way.name)
+      :click => tab.click("Ride on")
+      :tap => tab.tap("Ride on")
+      // It clicks with no pointer, and can leave the focus where it is.
+      :screen_reader => tab.fire_event("Ride on", "click")
+    }
+
+    expect tab.is_visible("Pause and aim")
+    expect_space_throws(tab)
+    expect arc(tab) == "Toss" and tab.is_visible("Turn sound off")
+  }
+}
