@@ -21,7 +21,7 @@ While you aim near a child whom a top hat guards, the caption gives advice. If a
 
 Pleasing half the street earns a bronze rosette, three quarters silver, and everyone gold. The browser keeps your best score on each street. During a ride, M turns the sound off, and ? shows the help.
 
-Space presses a button that you've reached by Tab or Shift+Tab, as Enter does. It goes back to pausing and throwing once you click or tap any button, press on the street or ride on, until the next Tab.
+Space presses a button that you've reached by Tab or Shift+Tab, as Enter does. It goes back to pausing and throwing once you click or tap any button, press on the street or ride on, until the next Tab. An Escape that closes a dialog isn't riding on, and nor is one while the float is already rolling.
 
 ### Scooping
 
@@ -107,7 +107,7 @@ These are only tested, on examples:
 - Her throws on Streets 1, 3 and 412 win gold when they're made with a mouse, and on Street 412 they have the same fates on a laptop and a phone.
 - Nothing moves her pin or throws for her, Hold and the help stop her, and every way of stopping leaves the ending, the saved picture and the best scores as they were.
 - The action pauses while a throw is set, and while a dialog is open. Holding Space, a double click or an interrupted touch throws nothing, and an interrupted drag lets go of the pin. Only the arrow keys repeat when they're held.
-- Space on a button that was tabbed to presses it once, however long it's held, and spends no favor unless that button is Throw. A Tab inside a dialog doesn't count, and nor does one with Alt, Ctrl or ⌘.
+- Space on a button that was tabbed to presses it once, however long it's held, and spends no favor unless that button is Throw. A Tab inside a dialog doesn't count, and nor does one with Alt, Ctrl or ⌘. Every way of riding on gives Space back, whichever button was tabbed to.
 - In a window that's at most 500 pixels high or 700 wide, the caption has a strip of its own and hides none of the street, which stays put as the words change. In a larger one it lies on the street.
 - At 667 by 375, 740 by 360, 800 by 360 and 360 by 640, with or without a touch screen, the street is at least 230 pixels high. The longest caption, the counts, the ribbon and every button show whole, and the five buttons for throwing are at least 40 pixels each way. The same goes for watching, with its two buttons, and the menu's five cards show whole without scrolling.
 - The ending opens on the whole picture and the score, on three streets at seven sizes, and every button can be scrolled to. The widest and the tallest of all the pictures fit with the score in windows from 320 by 430 and 480 by 240 up to 1920 by 1180.

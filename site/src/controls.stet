@@ -85,6 +85,11 @@ fn press_space() {
   }
 }
 
+fn ride_on() {
+  if game.phase == :aiming { @has_tabbed = false }
+  game.ride_on()
+}
+
 pub fn press(event: KeyEvent) {
   if shortcuts.keys_of(event) is some("tab" | "shift+tab") { @has_tabbed = true }
 
@@ -96,7 +101,7 @@ pub fn press(event: KeyEvent) {
   match move {
     :aim_or_throw | :hold => press_space()
     :stop_watching => game.stop_watching()
-    :ride_on => game.ride_on()
+    :ride_on => ride_on()
     :choose(arc) => game.choose_arc(arc)
     :nudge(step) => game.nudge_aim(step)
     :mute => sound.toggle()
@@ -123,7 +128,7 @@ pub view Controls() {
       }
     </div>
     <p class="hint">{game.plan.arc.hint}</p>
-    <button class="ride-on" disabled={not @is_aiming} on.click={game.ride_on()}>"Ride on"</button>
+    <button class="ride-on" disabled={not @is_aiming} on.click={ride_on()}>"Ride on"</button>
     <button
       class="primary throw"
       autofocus

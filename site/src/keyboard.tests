@@ -175,8 +175,13 @@ test "after riding on with Escape, Space pauses and doesn't press the button tha
   expect tab.is_visible("Throw") and arc(tab) == "Toss" and counts(tab)[1] == "15"
 }
 
-test "an Escape that only closes a dialog leaves Space with the button that was tabbed to" {
+test "an Escape that doesn't ride on leaves Space with the button that was tabbed to" {
   tab = start_ride()
+  tab_to(tab, "Dart")
+  for key in ["escape", "space"] { tab.press(key) }
+  expect tab.is_visible("Pause and aim") and arc(tab) == "Dart"
+
+  tab_to(tab, "Pause and aim", key: "tab")
   tab.press("space")
   tab_to(tab, "Lob")
   for key in ["?", "escape", "space"] { tab.press(key) }
