@@ -1,0 +1,102 @@
+"""Drives the built site in a Chromium that draws canvases on the GPU, over its DevTools pipe."""
+import contextlib
+import functools
+import http.server
+import json
+import os
+import pathlib
+import select
+import shutil
+import subprocess
+import tempfile
+import threading
+import time
+
+PROGRAM = os.environ.get("CHROME_PATH") or shutil.which("chromium") or shutil.which("google-chrome")
+
+# SwiftShader stands in for a graphics card. Chromium would give up on it after three crashes.
+FLAGS = """
+    --headless --no-sandbox --remote-debugging-pipe --disable-background-networking
+    --enable-gpu --use-angle=swiftshader --enable-unsafe-swiftshader --enable-gpu-rasterization
+    --ignore-gpu-blocklist --disable-gpu-process-crash-limit --force-prefers-reduced-motion
+""".split()
+
+PATIENCE_SECONDS = 90
+
+
+def wait_for(what, condition):
+    deadline = time.monotonic() + PATIENCE_SECONDS
+    while not (answer := condition()):
+        assert time.monotonic() < deadline, f"gave up waiting for {what}"
+        time.sleep(0.05)
+    return answer
+
+
+class Tab:
+    def __init__(self, browser, downloads):
+        self.browser, self.downloads = browser, downloads
+        self.calls, self.unread, self.session = 0, b"", None
+        target = self.call("Target.createTarget", url="about:blank")["targetId"]
+        self.session = self.call("Target.attachToTarget", targetId=target, flatten=True)["sessionId"]
+        self.call("Browser.setDownloadBehavior", behavior="allow", downloadPath=str(downloads))
+
+    def call(self, method, **params):
+        self.calls += 1
+        request = {"id": self.calls, "method": method, "params": params}
+        if self.session and not method.startswith("Browser."):
+            request["sessionId"] = self.session
+        self.browser.stdin.write(json.dumps(request).encode() + b"\0")
+        while (reply := self.receive()).get("id") != self.calls:
+            pass
+        assert "result" in reply, reply
+        return reply["result"]
+
+    def receive(self):
+        while b"\0" not in self.unread:
+            is_ready = select.select([self.browser.stdout], [], [], PATIENCE_SECONDS)[0]
+            assert is_ready and (more := self.browser.stdout.read(1 << 20)), "Chromium has stopped"
+            self.unread += more
+        message, self.unread = self.unread.split(b"\0", 1)
+        return json.loads(message)
+
+    def run(self, script):
+        reply = self.call("Runtime.evaluate", expression=script, awaitPromise=True, userGesture=True)
+        assert "exceptionDetails" not in reply, reply
+        return reply["result"].get("value")
+
+    def click(self, label):
+        button = f"""[...document.querySelectorAll("button")]
+            .find(button => (button.ariaLabel ?? button.textContent).startsWith("{label}"))"""
+        wait_for(label, lambda: self.run(f"{button} != null"))
+        self.run(f"{button}.click()")
+
+    def take_download(self, name):
+        path = self.downloads / name
+        wait_for(name, lambda: path.exists() and path.stat().st_size > 0)
+        contents = path.read_bytes()
+        path.unlink()
+        return contents
+
+
+class QuietHandler(http.server.SimpleHTTPRequestHandler):
+    def log_message(self, *_):
+        pass
+
+
+@contextlib.contextmanager
+def open_site(site):
+    handler = functools.partial(QuietHandler, directory=site)
+    server = http.server.ThreadingHTTPServer(("127.0.0.1", 0), handler)
+    threading.Thread(target=server.serve_forever, daemon=True).start()
+    with tempfile.TemporaryDirectory(ignore_cleanup_errors=True) as folder:
+        # Chromium reads its commands from descriptor 3, and answers on 4.
+        shell = ["sh", "-c", 'exec "$@" 3<&0 4>&1 </dev/null >/dev/null 2>&1', "sh"]
+        command = shell + [PROGRAM, *FLAGS, f"--user-data-dir={folder}/profile"]
+        browser = subprocess.Popen(command, stdin=subprocess.PIPE, stdout=subprocess.PIPE, bufsize=0)
+        try:
+            tab = Tab(browser, pathlib.Path(folder))
+            tab.call("Page.navigate", url=f"http://127.0.0.1:{server.server_port}/")
+            yield tab
+        finally:
+            browser.terminate()
+            browser.wait()
