@@ -32,6 +32,12 @@ def wait_for(what, condition):
     return answer
 
 
+def button(label):
+    """The JavaScript that finds a button by the start of its label."""
+    return f"""[...document.querySelectorAll("button")]
+        .find(button => (button.ariaLabel ?? button.textContent).startsWith({json.dumps(label)}))"""
+
+
 class Tab:
     def __init__(self, browser, downloads):
         self.browser, self.downloads = browser, downloads
@@ -65,10 +71,8 @@ class Tab:
         return reply["result"].get("value")
 
     def click(self, label):
-        button = f"""[...document.querySelectorAll("button")]
-            .find(button => (button.ariaLabel ?? button.textContent).startsWith("{label}"))"""
-        wait_for(label, lambda: self.run(f"{button} != null"))
-        self.run(f"{button}.click()")
+        wait_for(label, lambda: self.run(f"{button(label)} != null"))
+        self.run(f"{button(label)}.click()")
 
     def take_download(self, name):
         path = self.downloads / name
@@ -96,6 +100,7 @@ def open_site(site):
         try:
             tab = Tab(browser, pathlib.Path(folder))
             tab.call("Page.navigate", url=f"http://127.0.0.1:{server.server_port}/")
+            wait_for("the page", lambda: tab.run("document.querySelector('main') != null"))
             yield tab
         finally:
             browser.terminate()
