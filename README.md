@@ -6,6 +6,7 @@ It's a web page, written in Stet and drawn on a 2D canvas. Stet's pages are expe
 
     stet run --watch    # serves it at http://127.0.0.1:8080
     stet test           # needs Node 22.15 or later, and Chromium
+    stet test --scripts # also resets Chromium's graphics, and needs Python 3
     stet prove
     stet release        # writes the site to site/dist
 
@@ -53,7 +54,7 @@ Every ending has "Show me how". The seamstress rides that street by herself, the
 
 The ending opens with the whole picture and the score in view, after your ride and after hers. The picture is shown smaller if the window needs that, and a stray Space presses nothing and doesn't scroll it away.
 
-Press the picture, or Enter on it, to enlarge it and scroll around, with letters at least 10 pixels high. "Close" or Escape returns. The saved file is the same either way.
+Press the picture, or Enter on it, to enlarge it and scroll around, with letters at least 10 pixels high. "Close" or Escape returns. The saved file is the same either way. The picture comes back after a reset of the browser's graphics, enlarged or not, and saves as it did before.
 
 ## The rules
 
@@ -117,6 +118,8 @@ These are only tested, on examples:
 - No note is played while the sound is off, and the menu's parade stands still for someone who asks for reduced motion.
 - People are drawn where they've stepped to, reaching for a favor or holding what they caught. The guide shows 100%, 70%, 55% and 40% of a flight on the four named streets. The tests sample the canvas's pixels.
 - The scoreboard, the rosette, the best scores, the crowd picture and its list show what happened. The saved file is that picture, and saving leaves the page's own as it was.
+
+A reset of the graphics is tested by test/graphics_reset.py, which restarts Chromium's GPU process at Thimble Lane's ending: with the picture plain and enlarged, as the ending opens, and as the picture is saved. The screen has to look as it did, and the file has to have the same bytes. It does all that again with the picture forced onto the GPU, where one pixel in 2,000 may differ, as it may on the screen. That GPU is SwiftShader, which is software, so no real graphics card or driver is tested, and nor is another browser. slow/street_reset.py does the same for the street and the menu, and the gate doesn't run it.
 
 Nothing checks how the music and the effects sound. No test times a start, either. By hand, one of the costliest shown rides took 0.2 s to plan in Chromium on a desktop processor, and making a street takes far less.
 

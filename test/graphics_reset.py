@@ -1,54 +1,27 @@
 #!/usr/bin/env -S python3 -B
-"""Restarts Chromium's GPU process, as a driver's reset does. Stet's own test tabs can't."""
+"""The crowd picture outlasts a restart of Chromium's GPU process, as in a driver's reset."""
+import operator
 import os
 import pathlib
 import struct
 import sys
-import time
 
 from support import chromium
-from support.chromium import wait_for
 
 FILE = "Thimble Lane.png"
 
 
-def reset_graphics(tab, pressing=None):
-    """Presses that button in the half second for which the graphics are gone."""
-    press = f"{chromium.button(pressing)}.click()" if pressing else ""
-
-    # A canvas of the test's own tells when the page loses its graphics, and gets them back.
-    tab.run(f"""
-        window.witness = document.createElement("canvas")
-        witness.getContext("2d").fillRect(0, 0, 10, 10)
-        witness.oncontextlost = () => setTimeout(() => {{ {press} }})
-        witness.oncontextrestored = () => witness.isBack = true
-        new Promise(requestAnimationFrame)
+def ride_to_the_ending(tab):
+    # The street takes minutes to draw on a GPU that's only software. slow/ has its test.
+    tab.run("""document.head.append(
+        Object.assign(document.createElement("style"), { textContent: ".street { display: none }" }))
     """)
-    tab.call("Browser.crashGpuProcess")
-    wait_for("the graphics to come back", lambda: tab.run("witness.isBack"))
 
-
-def screen(tab):
-    return tab.call("Page.captureScreenshot")["data"]
-
-
-def steady_screen(tab):
-    def if_steady():
-        first = screen(tab)
-        time.sleep(0.5)
-        return screen(tab) == first and first
-
-    return wait_for("the screen to keep still", if_steady)
-
-
-def expect_screen(tab, name, expected):
-    wait_for(f"{name} to come back", lambda: screen(tab) == expected)
-
-
-def expect_survives(tab, name):
-    before = steady_screen(tab)
-    reset_graphics(tab)
-    expect_screen(tab, name, before)
+    # An empty basket hurries the float along.
+    tab.click("Ride Thimble Lane")
+    for _ in range(15):
+        tab.click("Pause and aim")
+        tab.click("Throw")
 
 
 def save(tab):
@@ -56,37 +29,29 @@ def save(tab):
     return tab.take_download(FILE)
 
 
-def check_every_screen(tab):
-    expect_survives(tab, "the menu")
-    tab.click("Ride Thimble Lane")
-    tab.click("Pause and aim")
-    expect_survives(tab, "the street")
-
-    # An empty basket hurries the float to the ending.
-    tab.click("Ride on")
-    for _ in range(15):
-        tab.click("Pause and aim")
-        tab.click("Throw")
-
+def check_the_picture(tab, is_same_file):
+    ride_to_the_ending(tab)
     saved = save(tab)
     assert struct.unpack(">II", saved[16:24]) == (1800, 1302)
     assert len(saved) > 100_000, "the saved picture is blank, which takes 50 KB"
-    ending = steady_screen(tab)
-    expect_survives(tab, "the picture")
-    assert save(tab) == saved, "a reset changed the saved picture"
+    ending = tab.steady_screen()
 
-    reset_graphics(tab, pressing="Save the picture")
-    assert tab.take_download(FILE) == saved, "saving during a reset gave another picture"
+    tab.reset_graphics()
+    tab.expect_screen("the picture", ending)
+    assert is_same_file(save(tab), saved), "a reset changed the saved picture"
+
+    tab.reset_graphics(pressing="Save the picture")
+    assert is_same_file(tab.take_download(FILE), saved), "saving in a reset gave another picture"
 
     tab.click("Show me how")
-    reset_graphics(tab, pressing="Stop watching")
-    expect_screen(tab, "an ending that opened during a reset", ending)
+    tab.reset_graphics(pressing="Stop watching")
+    tab.expect_screen("an ending that opened during a reset", ending)
 
     tab.click("Enlarge the crowd picture")
-    expect_survives(tab, "the enlarged picture")
+    tab.expect_survives_reset("the enlarged picture")
     tab.click("Close")
-    expect_screen(tab, "the picture behind the enlarged one", ending)
-    assert save(tab) == saved, "a reset while it was enlarged changed the saved picture"
+    tab.expect_screen("the picture behind the enlarged one", ending)
+    assert is_same_file(save(tab), saved), "a reset while it was enlarged changed the saved picture"
 
 
 if not chromium.PROGRAM:
@@ -94,4 +59,12 @@ if not chromium.PROGRAM:
     sys.exit()
 
 with chromium.open_site(os.environ["SITE"]) as tab:
-    check_every_screen(tab)
+    check_the_picture(tab, is_same_file=operator.eq)
+
+# A browser may put a canvas on the GPU, whatever the page asks for.
+with chromium.open_site(os.environ["SITE"]) as tab:
+    tab.run("""
+        const { getContext } = HTMLCanvasElement.prototype
+        HTMLCanvasElement.prototype.getContext = function (kind) { return getContext.call(this, kind) }
+    """)
+    check_the_picture(tab, is_same_file=tab.look_alike)

@@ -89,8 +89,13 @@ view Sampler(id: HtmlName, seats: Seating, pixels: Int) {
     role="img"
     aria-label="The crowd picture"
     on.mount={
-      pen = element.get_context("2d") else return
-      portrait.draw(pen, game.route.title(), game.parade, seats, F64(pixels))
+      // This asks for a canvas that isn't on the GPU, and so outlasts a reset of the graphics. If
+      // the browser loses it even so, it's given back blank.
+      pen = element.get_context("2d", will_read_frequently: true) else return
+      loop {
+        portrait.draw(pen, game.route.title(), game.parade, seats, F64(pixels))
+        _ = await element.next_contextrestored()
+      }
     }
   ></canvas>
 }
@@ -143,6 +148,8 @@ view WayOut(children: view(), on.press, ...button) {
 fn save_picture() {
   canvas = document.element("canvas#portrait")
   name = "{game.route.title()}.png"
+  pen = canvas.get_context("2d") else return
+  while pen.is_context_lost() { _ = await Window.next_frame() }
   image = await canvas.blob("image/png") else return
   Files.download(File([image], name, type: "image/png"))
 }

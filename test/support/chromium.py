@@ -1,4 +1,5 @@
 """Drives the built site in a Chromium that draws canvases on the GPU, over its DevTools pipe."""
+import base64
 import contextlib
 import functools
 import http.server
@@ -73,6 +74,55 @@ class Tab:
     def click(self, label):
         wait_for(label, lambda: self.run(f"{button(label)} != null"))
         self.run(f"{button(label)}.click()")
+
+    def reset_graphics(self, pressing=None):
+        """Presses that button in the half second for which the graphics are gone."""
+        press = f"{button(pressing)}.click()" if pressing else ""
+
+        # A canvas of the test's own tells when the page loses its graphics, and gets them back.
+        self.run(f"""
+            window.witness = document.createElement("canvas")
+            witness.getContext("2d").fillRect(0, 0, 10, 10)
+            witness.oncontextlost = () => setTimeout(() => {{ {press} }})
+            witness.oncontextrestored = () => witness.isBack = true
+            new Promise(requestAnimationFrame)
+        """)
+        self.call("Browser.crashGpuProcess")
+        wait_for("the graphics to come back", lambda: self.run("witness.isBack"))
+
+    def screen(self):
+        return base64.b64decode(self.call("Page.captureScreenshot")["data"])
+
+    def steady_screen(self):
+        def if_steady():
+            first = self.screen()
+            time.sleep(0.5)
+            return self.screen() == first and first
+
+        return wait_for("the screen to keep still", if_steady)
+
+    def look_alike(self, *pngs):
+        """The GPU can shade a few edge pixels differently when it draws the same thing again."""
+        texts = json.dumps([base64.b64encode(png).decode() for png in pngs])
+        return self.run(f"""
+            Promise.all({texts}.map(async text => {{
+                const bytes = Uint8Array.from(atob(text), letter => letter.charCodeAt())
+                const image = await createImageBitmap(new Blob([bytes]))
+                const pen = new OffscreenCanvas(image.width, image.height)
+                    .getContext("2d", {{ willReadFrequently: true }})
+                pen.drawImage(image, 0, 0)
+                return new Uint32Array(pen.getImageData(0, 0, image.width, image.height).data.buffer)
+            }})).then(([a, b]) =>
+                a.length == b.length && a.filter((pixel, i) => pixel != b[i]).length < a.length / 2000)
+        """)
+
+    def expect_screen(self, name, expected):
+        wait_for(f"{name} to come back", lambda: self.look_alike(self.screen(), expected))
+
+    def expect_survives_reset(self, name):
+        before = self.steady_screen()
+        self.reset_graphics()
+        self.expect_screen(name, before)
 
     def take_download(self, name):
         path = self.downloads / name
