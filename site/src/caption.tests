@@ -135,3 +135,18 @@ test "a toss that was meant for Wren, but will be Lofty Sam's, isn't on its way 
   expect caption(tab)
     .ends_with(". Lofty Sam is after a favor, but a dart wouldn't get to Wren just now.")
 }
+
+test "once I've thrown to Pip, the news about Robin isn't shown again" {
+  set_time_limit(120s)
+  tab = start_ride()
+  wait(3s)
+  throw_at(tab, 3.0, home_of("Robin"), :toss)
+  wait(1500ms)
+  expect caption(tab) == "Robin caught the red heart!"
+  wait(500ms)
+  throw_at(tab, 5.0, home_of("Pip"), :toss)
+  wait(500ms)
+  expect caption(tab) == ""
+  wait(750ms)
+  expect caption(tab) == "Pip caught the yellow star!"
+}

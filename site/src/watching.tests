@@ -75,6 +75,30 @@ test "she pleases all of Thimble Lane, and then I'm back at my own ending" {
   expect tab.texts(css("h1")) == ["0 of 12 pleased"] and tab.texts(css("dd"))[3..] == ["15", "0"]
 }
 
+test "she says what a throw is for until there's news of it, and never goes back to old news" {
+  set_time_limit(3m)
+  tab = reach_ending(thimble_lane)
+  tab.click("Show me how")
+
+  // Pip's news lasts under a tenth of a second.
+  tab.set_frame_rate(20)
+  var captions = List<Text>()
+  while captions.size < 7 {
+    if captions.last() != caption(tab) { captions.push(caption(tab)) }
+    wait(50ms)
+  }
+
+  expect captions == [
+    "The seamstress will stop to show you each throw.",
+    "A toss for Robin.",
+    "Robin caught the red heart!",
+    "A toss for Pip.",
+    "Pip caught the yellow star!",
+    "A toss for Jules.",
+    "Jules caught the teal fish!",
+  ]
+}
+
 // Colors from all over the street, with the caption and the scoreboard.
 fn snapshot(tab: BrowserTab) -> List<Text> {
   colors = List.filled_by(600, i => {
