@@ -3,6 +3,7 @@ import ./favors
 import ./flight { Flight, Throw }
 import ./parade { News, Parade }
 import ./planner { Cue }
+import ./showing { Showing }
 import ./street { Street }
 import ./vector { Vector }
 
@@ -11,6 +12,30 @@ const guarding_distance = 2.5
 
 // A dart that would land this far behind a child goes by at the height of their hands.
 const just_past = 0.6
+
+const seconds_of_news = 3.5
+
+pub fn while_riding(parade: Parade) -> Text {
+  if fresh_news(parade) is some(news) { return news }
+  if parade.basket.is_empty() { return "The basket is empty. On to the crowd picture!" }
+  if parade.basket.thrown == 0 {
+    "When someone is near, press on the street to pause and aim."
+  } else {
+    ""
+  }
+}
+
+pub fn while_watching(showing: Showing) -> Text {
+  parade = showing.parade
+  if showing.cue() is some(cue) { return announce(parade, cue) }
+  if parade.basket.thrown == 0 { return "The seamstress will stop to show you each throw." }
+  fresh_news(parade) else ""
+}
+
+fn fresh_news(parade: Parade) -> Text? {
+  news = try parade.news.last()
+  if parade.now() - news.at < seconds_of_news { describe(parade, news) } else { none }
+}
 
 pub fn describe(parade: Parade, news: News) -> Text {
   favor = favors.name(news.favor)

@@ -249,3 +249,61 @@ test "a shown throw is announced with its arc, and with who it's for" {
   lob = Cue { tick: 0, throw: Throw { aim: Vector {}, arc: :lob }, purpose: :decoy(4, 5) }
   expect announce(parade, lob) == "A lob to draw Lofty Sam away from Wren."
 }
+
+// The latest of the news that has come since the last throw, for its 3.5 seconds. `old_news` is how
+// many pieces there were at that throw.
+fn news_since(parade: Parade, old_news: Int) -> Text? {
+  news = try parade.news[old_news..].last()
+  if parade.now() - news.at < 3.5 { describe(parade, news) } else { none }
+}
+
+// Each of `waits` is the time after a throw, in pairs of ticks. With none, the next throw comes on
+// the very tick of the next news.
+test "in any ride of mine, the caption has only the news that came after my last throw" (
+  route: Route,
+  waits: List<u8?>,
+  seed: u8,
+) {
+  var parade = route.parade(), rng = random.new(seed)
+  for wait in waits {
+    person = parade.nearest_hopeful() else break
+    if not parade.throw(draw_throw(edit rng, parade, person)) { break }
+    (old_news, start) = (parade.news.size, parade.ticks)
+    otherwise = if parade.basket.is_empty() {
+      "The basket is empty. On to the crowd picture!"
+    } else {
+      ""
+    }
+
+    loop {
+      expect while_riding(parade) == (news_since(parade, old_news) else otherwise)
+      is_time = match wait {
+        some(pairs) => parade.ticks == start + 2 * Int(pairs)
+        none => parade.news.size > old_news
+      }
+
+      if is_time { break }
+      parade.tick()
+    }
+  }
+}
+
+test "in any shown ride, the caption says what her last throw is for, until there's newer news" (
+  route: Route,
+) {
+  var showing = Showing(route), old_news = 0
+  var purpose = "The seamstress will stop to show you each throw."
+  while not showing.parade.is_over() {
+    if showing.cue() is some(cue) {
+      (purpose, old_news) = (announce(showing.parade, cue), showing.parade.news.size)
+    }
+
+    if showing.parade.news.size == old_news {
+      expect while_watching(showing) == purpose
+    } else {
+      expect while_watching(showing) == (news_since(showing.parade, old_news) else "")
+    }
+
+    showing.tick()
+  }
+}
