@@ -20,6 +20,8 @@ To get past a top hat, lob a decoy a few steps to one side, pause again once the
 
 While you aim near a child whom a top hat guards, the caption gives advice. If a favor that's in the air will be that child's, it says "A favor is already on its way to Wren." Otherwise it may say to dart one or warn you of the top hat, but it gives no warning if the throw as it's set would be the child's. A scoop counts for both.
 
+The caption also tells what became of each favor, for 3.5 seconds. Once a throw is made, it doesn't show the news from before it again.
+
 Pleasing half the street earns a bronze rosette, three quarters silver, and everyone gold. The browser keeps your best score on each street. During a ride, M turns the sound off, and ? shows the help.
 
 Space presses a button that you've reached by Tab or Shift+Tab, as Enter does. It goes back to pausing and throwing once you click or tap any button, press on the street or ride on, until the next Tab. An Escape that closes a dialog isn't riding on, and nor is one while the float is already rolling.
@@ -46,7 +48,7 @@ A guarded child stands further back than a top hat, within 2 m. Each street last
 
 ### Show me how
 
-Every ending has "Show me how". The seamstress rides that street by herself, the same way every time, and pleases everyone with at least one decoy. Her throws are ones that you could have made, at least a quarter second of riding apart. Before each she stops for 1.5 seconds to show her pin, arc and guide, and the caption says what it's for, which always comes true.
+Every ending has "Show me how". The seamstress rides that street by herself, the same way every time, and pleases everyone with at least one decoy. Her throws are ones that you could have made, at least a quarter second of riding apart. Before each she stops for 1.5 seconds to show her pin, arc and guide, and the caption says what it's for, which always comes true. It goes on saying so until there's newer news or she stops again.
 
 **Hold** (Space) and the help both hold her ride, and nothing moves her pin or throws for her. When she finishes, or you **Stop watching** (Escape), you're back at your own ending. "All streets" leaves without asking. Watching never changes your best scores or your picture.
 
@@ -104,6 +106,7 @@ These are only tested, on examples:
 - Spectators take a moment to react, pick a spot near their place, keep clear of each other, and go back afterward. A decoy gets a favor past a top hat.
 - A scoop has a catch's cheer and sound, and takes no step. The caption says "scooped up" for someone new, and "caught" if they took it in the air.
 - The caption's advice is about the child who is aimed at. It says to dart one only if a dart that lands 0.6 m past their feet would be theirs, and nothing in the air will be. It never warns of a throw that they would get. A test compares it with what really happens in 1,500 drawn cases.
+- The caption has only the news that came after the last throw. Tests read it at every tick of drawn rides, both a player's and shown ones.
 - What's typed on the fifth card is read as it's described above, and each number keeps its own best score beside those already saved.
 - Her throws on Streets 1, 3 and 412 win gold when they're made with a mouse, and on Street 412 they have the same fates on a laptop and a phone.
 - Nothing moves her pin or throws for her, Hold and the help stop her, and every way of stopping leaves the ending, the saved picture and the best scores as they were.

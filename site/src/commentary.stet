@@ -28,12 +28,19 @@ pub fn while_riding(parade: Parade) -> Text {
 pub fn while_watching(showing: Showing) -> Text {
   parade = showing.parade
   if showing.cue() is some(cue) { return announce(parade, cue) }
-  if parade.basket.thrown == 0 { return "The seamstress will stop to show you each throw." }
+  thrown = showing.last_thrown() else return "The seamstress will stop to show you each throw."
+  if news_since_last_throw(parade) is none { return announce(parade, thrown) }
   fresh_news(parade) else ""
 }
 
+// News from the same tick as a throw came before it.
+fn news_since_last_throw(parade: Parade) -> News? {
+  (news, flight) = (try parade.news.last(), try parade.flights.last())
+  if news.at > flight.thrown_at { news } else { none }
+}
+
 fn fresh_news(parade: Parade) -> Text? {
-  news = try parade.news.last()
+  news = try news_since_last_throw(parade)
   if parade.now() - news.at < seconds_of_news { describe(parade, news) } else { none }
 }
 

@@ -22,6 +22,8 @@ pub fn Showing.cue(self) -> Cue? {
   if next.tick == @parade.ticks { next } else { none }
 }
 
+pub fn Showing.last_thrown(self) -> Cue? { @cues.get(@parade.basket.thrown - 1) }
+
 // A tick of the watcher's time, which isn't one of the parade's if she's stopped.
 pub fn Showing.tick(edit self) {
   // She throws only what she has been showing, and only once she has shown it for 1.5 seconds.

@@ -13,7 +13,7 @@ const thimble_lane = Route.named(:thimble_lane)
 const grand_parade = Route.named(:grand_parade)
 
 fn caption(tab: BrowserTab) -> Text { tab.texts(role(:status)).join("") }
-fn is_stopped(tab: BrowserTab) -> Bool { caption(tab).starts_with("A ") }
+fn is_stopped(tab: BrowserTab) -> Bool { tab.count(css(".stage.paused")) == 1 }
 fn is_at_ending(tab: BrowserTab) -> Bool { tab.is_visible("Who got what") }
 
 fn reach_ending(route: Route) -> BrowserTab {
@@ -27,7 +27,7 @@ fn wait_for_stop(tab: BrowserTab) {
   while not is_stopped(tab) { wait(250ms) }
 }
 
-// A throw's caption, and how many frames it was shown for.
+// A throw's caption, and how many frames she was stopped for.
 data Stop { caption: Text, frames: Int }
 
 // Watches to the end. It gives each stop, the other captions, and the last that the scoreboard
@@ -36,7 +36,7 @@ fn watch(tab: BrowserTab) -> (List<Stop>, Set<Text>, List<Text>) {
   var stops = List<Stop>(), news = Set<Text>(), last = List<Text>()
   while not is_at_ending(tab) {
     words = caption(tab)
-    if not words.starts_with("A ") {
+    if not is_stopped(tab) {
       news.add(words)
     } else if stops.last()?.caption == some(words) {
       stops[stops.size - 1].frames += 1
