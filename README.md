@@ -126,6 +126,12 @@ A reset of the graphics is tested by test/graphics_reset.py, which restarts Chro
 
 Nothing checks how the music and the effects sound. No test times a start, either. By hand, one of the costliest shown rides took 0.2 s to plan in Chromium on a desktop processor, and making a street takes far less.
 
+### Limits that the owner has chosen to leave
+
+- A scoop goes by where feet are at the first tick after the landing, so for someone who is moving the 0.75 m can be off by about 2 cm.
+- In a window that's too large for the caption's strip, which is one over 700 pixels wide and 500 high, the caption may lie over people.
+- The pin starts at the nearest person who is still hoping, so it may start out of view when they are. A press on the street brings it back.
+
 ### Where the brief was silent
 
 - Catching takes no skill. Anyone with a free hand takes a favor that passes within reach, even if they're chasing another.
@@ -140,13 +146,14 @@ Nothing checks how the music and the effects sound. No test times a start, eithe
 
 ## The code
 
-It's all in site/src.
+It's all in site/src, apart from the scripts in test/ and slow/ that reset the graphics.
 
 | Part | Files |
 |-|-|
 | The rules, with no vars or views | `basket`, `catching`, `parade` and `medals` have most of the claims above. `street`, `flight`, `spectator` and `vector` have the motion, and `routes` has the streets, which are `named` or `numbered` |
 | The numbered streets | `numbered` has the table and the roads, and `crowds` has the people. Any change to what they draw at random changes the streets |
 | The shown ride | `planner` finds the throws by trying them on a copy of the parade, and `showing` rides them |
+| The caption's words | `commentary`, which also tries throws on a copy of the parade |
 | The state | `game`, with `records`, and `sound`, which plays through `speaker` |
 | The views | `app`, `menu`, `stage`, `scoreboard`, `controls`, `caption`, `picture` and `help` |
 | The drawings | `art/`, placed by `camera`, `seating` and `names` |
