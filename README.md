@@ -124,7 +124,7 @@ These are only tested, on examples:
 
 A reset of the graphics is tested by test/graphics_reset.py, which restarts Chromium's GPU process at Thimble Lane's ending: with the picture plain and enlarged, as the ending opens, and as the picture is saved. The screen has to look as it did, and the file has to have the same bytes. It does all that again with the picture forced onto the GPU, where one pixel in 2,000 may differ, as it may on the screen. That GPU is SwiftShader, which is software, so no real graphics card or driver is tested, and nor is another browser. slow/street_reset.py does the same for the street and the menu, and the gate doesn't run it.
 
-Nothing checks how the music and the effects sound. No test times a start, either. By hand, one of the costliest shown rides took 0.2 s to plan in Chromium on a desktop processor, and making a street takes far less.
+Nothing checks how the music and the effects sound. No test times a start, either. By hand, one of the costliest shown rides took 0.2 s to plan in Chromium on a desktop processor, and making a street takes far less. No test times a drag. By hand, on Grand Parade, the advice typically took 2 ms for a move of the pin with three lobs in the air, and 6 ms with 25. On coming to another child it took up to 11 ms and 24 ms.
 
 ### Limits that the owner has chosen to leave
 
