@@ -105,7 +105,7 @@ These are only tested, on examples:
 - A throw inherits the float's speed, its heading and swing on a bend, and its rise or fall on a bump. The tests compare landings with ones worked out by hand.
 - Spectators take a moment to react, pick a spot near their place, keep clear of each other, and go back afterward. A decoy gets a favor past a top hat.
 - A scoop has a catch's cheer and sound, and takes no step. The caption says "scooped up" for someone new, and "caught" if they took it in the air.
-- The caption's advice is about the child who is aimed at. It says to dart one only if a dart that lands 0.6 m past their feet would be theirs, and nothing in the air will be. It never warns of a throw that they would get. A test compares it with what really happens in 1,500 drawn cases.
+- The caption's advice is about the child who is aimed at. It says to dart one only if a dart that lands 0.6 m past their feet would be theirs, and nothing in the air will be. It never warns of a throw that they would get. A test draws 1,500 cases, and compares it with what really happens.
 - The caption has only the news that came after the last throw. Tests read it at every tick of drawn rides, both a player's and shown ones.
 - What's typed on the fifth card is read as it's described above, and each number keeps its own best score beside those already saved.
 - Her throws on Streets 1, 3 and 412 win gold when they're made with a mouse, and on Street 412 they have the same fates on a laptop and a phone.
