@@ -1,6 +1,6 @@
 import random
 import ./flight { Arc }
-import ./helpers { advice, all_routes }
+import ./helpers { advice, all_routes, grand_parade, number_of, parade_at, thimble_lane }
 import ./routes { Route }
 import ./spectator { Build }
 import ./street { Stretch }
@@ -25,23 +25,17 @@ test "the float's motion is described on a straight, a bend and both sides of a 
 }
 
 test "there's no talk of decoys for a child who stands alone" {
-  parade = Route.named(:thimble_lane).parade()
-  pip = parade.crowd.first_where(spectator => spectator.name == "Pip") else panic("no Pip")
-  var later = parade
-  for _ in 0..840 { later.tick() }
-  expect advice(later, Throw.landing_on(pip.home, later.street, later.now(), :toss)) is none
+  parade = parade_at(thimble_lane, 7.0)
+  pip = parade.crowd[number_of(parade, "Pip")]
+  expect advice(parade, Throw.landing_on(pip.home, parade.street, parade.now(), :toss)) is none
 }
 
 // A ride with no throws yet, when the float is nearly level with this person.
 fn approaching(route: Route, name: Str) -> Parade {
-  place = route.places().first_where(place => place.name == name) else panic("no {name}")
   var parade = route.parade()
+  place = route.places()[number_of(parade, name)]
   while parade.now() * parade.street.speed < place.along - 1.5 { parade.tick() }
   parade
-}
-
-fn number_of(parade: Parade, name: Str) -> Int {
-  parade.crowd.find_where(spectator => spectator.name == name) else panic("no {name}")
 }
 
 fn throw_past(parade: Parade, name: Str, beyond: F64, arc: Arc) -> Throw {
@@ -86,7 +80,7 @@ test "a toss that a top hat would take gets a warning, about the child it's mean
 }
 
 test "a top hat who is after the child's own favor hasn't gone for a decoy" {
-  var parade = approaching(:named(:thimble_lane), "Wren")
+  var parade = approaching(thimble_lane, "Wren")
   expect parade.throw(throw_past(parade, "Wren", 0.4, :toss))
   for _ in 0..40 { parade.tick() }
 
@@ -97,7 +91,7 @@ test "a top hat who is after the child's own favor hasn't gone for a decoy" {
 }
 
 test "of Finch's two top hats, the warning names the one who is now in the way" {
-  var parade = approaching(:named(:grand_parade), "Finch")
+  var parade = approaching(grand_parade, "Finch")
   aside = parade.street.pose_at(45.5).offset(right: 4.5)
   expect parade.throw(Throw.landing_on(aside, parade.street, parade.now(), :lob))
   for _ in 0..160 { parade.tick() }
@@ -136,8 +130,7 @@ test "whatever the decoy, the player is told to dart one only if the child would
 }
 
 test "a favor that Wren will scoop up gets no warning, and is then on its way" {
-  var parade = Route.named(:thimble_lane).parade()
-  for _ in 0..17 * 120 { parade.tick() }
+  var parade = parade_at(thimble_lane, 17.0)
   dart = throw_past(parade, "Wren", -0.3, :dart)
   expect advice(parade, dart) is none
   expect parade.throw(dart)
@@ -210,9 +203,8 @@ test "whatever is in the air and however the throw is set, the advice fits what 
 }
 
 // The caption for a ride's only throw, which would land midway between these people's places.
-fn caption_after(route: Route, seconds: Int, arc: Arc, names: [Str]) -> Text {
-  var parade = route.parade()
-  for _ in 0..seconds * 120 { parade.tick() }
+fn caption_after(route: Route, seconds: F64, arc: Arc, names: [Str]) -> Text {
+  var parade = parade_at(route, seconds)
   var spot = Vector {}
   for name in names {
     spot += parade.crowd[number_of(parade, name)].home / F64(names.size)
@@ -225,25 +217,25 @@ fn caption_after(route: Route, seconds: Int, arc: Arc, names: [Str]) -> Text {
 }
 
 test "Robin scoops up a dart after stepping over it, and catches a toss" {
-  lane = Route.named(:thimble_lane)
-  expect caption_after(lane, 3, :dart, ["Robin"]) == "Robin scooped up the red heart!"
-  expect caption_after(lane, 3, :toss, ["Robin"]) == "Robin caught the red heart!"
+  expect caption_after(thimble_lane, 3.0, :dart, ["Robin"]) == "Robin scooped up the red heart!"
+  expect caption_after(thimble_lane, 3.0, :toss, ["Robin"]) == "Robin caught the red heart!"
 }
 
 test "Lofty Sam runs too far forward to scoop up a dart, and still takes Wren's toss" {
-  lane = Route.named(:thimble_lane)
-  expect caption_after(lane, 14, :dart, ["Lofty Sam"]) == "The red heart fell to the ground."
-  expect caption_after(lane, 14, :toss, ["Wren"]) == "Lofty Sam caught the red heart!"
+  expect caption_after(thimble_lane, 14.0, :dart, ["Lofty Sam"])
+    == "The red heart fell to the ground."
+  expect caption_after(thimble_lane, 14.0, :toss, ["Wren"]) == "Lofty Sam caught the red heart!"
 }
 
 test "Stilts Rio scoops up a dart, unless it lands nearer to Moss" {
-  grand = Route.named(:grand_parade)
-  expect caption_after(grand, 6, :dart, ["Stilts Rio"]) == "Stilts Rio scooped up the red heart!"
-  expect caption_after(grand, 8, :dart, ["Stilts Rio", "Moss"]) == "Moss scooped up the red heart!"
+  expect caption_after(grand_parade, 6.0, :dart, ["Stilts Rio"])
+    == "Stilts Rio scooped up the red heart!"
+  expect caption_after(grand_parade, 8.0, :dart, ["Stilts Rio", "Moss"])
+    == "Moss scooped up the red heart!"
 }
 
 test "a shown throw is announced with its arc, and with who it's for" {
-  parade = Route.named(:thimble_lane).parade()
+  parade = thimble_lane.parade()
   toss = Cue { tick: 0, throw: Throw { aim: Vector {}, arc: :toss }, purpose: :gift(0) }
   expect announce(parade, toss) == "A toss for Robin."
   lob = Cue { tick: 0, throw: Throw { aim: Vector {}, arc: :lob }, purpose: :decoy(4, 5) }

@@ -1,3 +1,4 @@
+// What the tests have in common. Those that open the page have more in player.tests.
 import ./commentary
 import ./flight { Throw }
 import ./named { Named }
@@ -5,11 +6,25 @@ import ./parade { Parade }
 import ./routes { Route }
 import ./vector { Vector }
 
+pub const thimble_lane = Route.named(:thimble_lane)
+pub const grand_parade = Route.named(:grand_parade)
 pub const named_routes = Named.all.map(named => Route.named(named))
 pub const all_routes = named_routes + List.filled_by(999, i => Route.numbered(i + 1))
 
 pub fn is_at(point: Vector, x: F64, y: F64, z: F64) -> Bool {
   point.distance_to(Vector { x, y, z }) < 0.01
+}
+
+// Someone's number in the crowd, which is also their number among the street's places.
+pub fn number_of(parade: Parade, name: Str) -> Int {
+  parade.crowd.find_where(spectator => spectator.name == name) else panic("no {name}")
+}
+
+// A ride with no throws yet, this long after it set off.
+pub fn parade_at(route: Route, seconds: F64) -> Parade {
+  var parade = route.parade()
+  while parade.now() < seconds { parade.tick() }
+  parade
 }
 
 // What the caption advises someone who is setting this throw.

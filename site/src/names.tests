@@ -1,5 +1,5 @@
 import test_tabs { BrowserTab, wait }
-import ./helpers { all_routes }
+import ./helpers { all_routes, number_of }
 import ./player { hex, open_menu, pixel_of, street }
 import ./routes { Route }
 import ./vector { Vector }
@@ -55,7 +55,7 @@ fn count_tags(width: Int, route: Route, time: Duration, neighbors: [Str]) -> Int
   tab.pointer_up()
   wait(250ms)
 
-  homes = parade.crowd.filter(person => neighbors.has(person.name)).map(person => person.home)
+  homes = neighbors.map(name => parade.crowd[number_of(parade, name)].home)
   middle = pixel_of(tab, seconds, (homes[0] + homes[1]) / 2.0, route: route)
   patches(cream_around(tab, middle)).count(((across, down)) => across >= 20 and 13 <= down <= 15)
 }

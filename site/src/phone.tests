@@ -3,7 +3,7 @@ import test_tabs { BoundingBox, BrowserTab, becomes_true, css, wait }
 import ./art/head
 import ./commentary
 import ./flight { Throw }
-import ./helpers { all_routes, named_routes }
+import ./helpers { all_routes, named_routes, number_of }
 import ./planner
 import ./player {
   color_of, empty_the_basket, is_inside, number_field, open_menu, pin, pixel_of, ride, start_ride,
@@ -24,8 +24,8 @@ fn expect_caption_clear_of_street(tab: BrowserTab) {
 
 // Their face shows on the canvas, though the guide's rings and thread may cross some of it.
 fn can_see(tab: BrowserTab, route: Route, seconds: F64, name: Str) -> Bool {
-  crowd = route.parade().crowd
-  person = crowd.find_where(spectator => spectator.name == name) else panic("no {name}")
+  parade = route.parade()
+  (crowd, person) = (parade.crowd, number_of(parade, name))
   skin = head.look_of(name, crowd[person].build, person).skin
   face = List.filled_by(20, i => Vector { x: F64(i % 5 - 2) * 0.07, z: 0.1 + F64(i / 5) * 0.06 })
   face.any(spot => color_of(tab, seconds, crowd[person].shoulders() + spot, route: route) == skin)

@@ -2,6 +2,7 @@
 import test_tabs { BoundingBox, BrowserTab, TestColor, becomes_true, css, open_blank_tab, wait }
 import ./camera { Camera, Flat }
 import ./flight { Arc, Throw }
+import ./helpers { number_of, thimble_lane }
 import ./routes { Route }
 import ./vector { Vector }
 
@@ -57,22 +58,12 @@ pub fn is_inside(inner: BoundingBox, outer: BoundingBox) -> Bool {
 }
 
 // Where a point of the street is on the canvas, this long into the ride.
-pub fn pixel_of(
-  tab: BrowserTab,
-  seconds: F64,
-  point: Vector,
-  route: Route = :named(:thimble_lane),
-) -> Flat {
+pub fn pixel_of(tab: BrowserTab, seconds: F64, point: Vector, route: Route = thimble_lane) -> Flat {
   box = tab.bounding_box(street)
   Camera.following(route.parade().street, seconds, box.width, box.height).pixel_of(point)
 }
 
-pub fn color_of(
-  tab: BrowserTab,
-  seconds: F64,
-  point: Vector,
-  route: Route = :named(:thimble_lane),
-) -> Text {
+pub fn color_of(tab: BrowserTab, seconds: F64, point: Vector, route: Route = thimble_lane) -> Text {
   pixel = pixel_of(tab, seconds, point, route: route)
   hex(tab.color_at(street, pixel.x, pixel.y))
 }
@@ -91,16 +82,13 @@ pub fn pin(tab: BrowserTab, seconds: F64, x: F64, y: F64) {
   tab.pointer_up()
 }
 
-const lane = Route.named(:thimble_lane).parade()
+const lane = thimble_lane.parade()
 
-pub fn home_of(name: Str) -> Vector {
-  (lane.crowd.first_where(spectator => spectator.name == name) else panic("no {name}")).home
-}
+pub fn home_of(name: Str) -> Vector { lane.crowd[number_of(lane, name)].home }
 
 // The spot that's this many meters before someone's place, along Thimble Lane.
 pub fn before(name: Str, meters: F64) -> Vector {
-  places = Route.named(:thimble_lane).places()
-  place = places.first_where(place => place.name == name) else panic("no {name}")
+  place = thimble_lane.places()[number_of(lane, name)]
   lane.street.pose_at(place.along - meters).offset(right: place.side)
 }
 

@@ -1,6 +1,7 @@
 // "Show me how", as it's seen on the page.
 import test_tabs { BrowserTab, css, role, wait }
 import ./commentary
+import ./helpers { grand_parade, thimble_lane }
 import ./planner
 import ./player { color_of, counts, empty_the_basket, open_menu, progress, ride, street }
 import ./routes { Route }
@@ -9,8 +10,6 @@ import ./vector { up }
 with test_tabs
 
 const slot = "throws-from-the-float"
-const thimble_lane = Route.named(:thimble_lane)
-const grand_parade = Route.named(:grand_parade)
 
 fn caption(tab: BrowserTab) -> Text { tab.texts(role(:status)).join("") }
 fn is_stopped(tab: BrowserTab) -> Bool { tab.count(css(".stage.paused")) == 1 }
