@@ -1,11 +1,9 @@
 import test_tabs { BrowserTab, css, role, wait }
 import ./flight { Arc }
-import ./player { aim_at, before, counts, home_of, past, pin, start_ride, throw_at }
+import ./player { aim_at, before, caption, counts, home_of, past, pin, start_ride, throw_at }
 import ./vector { Vector }
 
 with test_tabs
-
-fn caption(tab: BrowserTab) -> Text { tab.texts(role(:status)).join("") }
 
 // Lofty Sam stands at (27.4, -4.3), and Wren is behind at (28.2, -5.6).
 test "following the advice gets a favor past Lofty Sam to Wren" {

@@ -1,11 +1,11 @@
 import test_tabs { BrowserTab, css, wait }
 import ./player {
-  color_of, counts, open_menu, pin, pixel_of, point_at, progress, start_ride, street,
+  chosen_arc, color_of, counts, open_menu, pin, pin_blue, pixel_of, point_at, progress,
+  read_and_close, start_ride, street,
 }
 
 with test_tabs
 
-const pin_blue = "#1f6fe0"
 const thread_red = "#d6455d"
 
 test "the float stands still while a throw is set, and rides on afterward" {
@@ -162,10 +162,7 @@ fn after_holding(key: Str, button: Str, repeats: Int) -> Text {
   tab.key_down(key)
   for _ in 0..repeats { tab.key_repeat(key) }
   tab.key_up(key)
-  screen = tab.screen()
-  tab.store(:local, "throws-from-the-float-muted", none)
-  tab.close()
-  screen
+  read_and_close(tab)
 }
 
 test "holding a shortcut does the same as pressing it, unless it moves the pin" {
@@ -196,7 +193,7 @@ test "Space throws, even when another button was the last to be clicked" {
   tab.press("3")
   tab.press("space")
   expect counts(tab)[1] == "14"
-  expect tab.texts(css("[aria-pressed=true]")) == ["Lob"]
+  expect chosen_arc(tab) == "Lob"
 }
 
 test "the keys move the pin and choose the arc, and the ring follows both" {

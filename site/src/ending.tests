@@ -1,7 +1,7 @@
 // What's in view when the ending opens.
 import test_tabs { BoundingBox, BrowserTab, becomes_true, css, wait }
 import ./helpers { all_routes }
-import ./player { empty_the_basket, is_inside, open_menu, ride }
+import ./player { empty_the_basket, is_inside, open_menu, ride, window_of }
 import ./routes { Route }
 import ./seating
 
@@ -9,10 +9,6 @@ with test_tabs
 
 const picture = css("#portrait")
 const score = css(".verdict h1")
-
-fn window_of(width: Int, height: Int) -> BoundingBox {
-  BoundingBox { x: 0.0, y: 0.0, width: F64(width), height: F64(height) }
-}
 
 fn expect_reward_in_view(tab: BrowserTab, window: BoundingBox) {
   expect is_inside(tab.bounding_box(picture), window)

@@ -4,6 +4,7 @@ import ./flight { Throw }
 import ./named { Named }
 import ./parade { Parade }
 import ./routes { Route }
+import ./street { Street }
 import ./vector { Vector }
 
 pub const thimble_lane = Route.named(:thimble_lane)
@@ -25,6 +26,11 @@ pub fn parade_at(route: Route, seconds: F64) -> Parade {
   var parade = route.parade()
   while parade.now() < seconds { parade.tick() }
   parade
+}
+
+// Where the pin stands for this throw, if it's set this long into a ride.
+pub fn pin_for(street: Street, seconds: F64, throw: Throw) -> Vector {
+  street.hand_at(seconds).on_ground() + throw.aim
 }
 
 // What the caption advises someone who is setting this throw.

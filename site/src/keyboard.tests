@@ -1,6 +1,6 @@
 // What Space does, once the player has tabbed to a button or gone back to the pointer.
 import test_tabs { BrowserTab, css, role, wait }
-import ./player { counts, pin, progress, start_ride, street }
+import ./player { chosen_arc, counts, pin, progress, read_and_close, start_ride, street }
 
 with test_tabs
 
@@ -14,8 +14,6 @@ fn tab_to(tab: BrowserTab, button: Str, key: Str = "shift+tab") {
 
   panic("{key} doesn't reach {button}")
 }
-
-fn arc(tab: BrowserTab) -> Text { tab.texts(css("[aria-pressed=true]")).join("") }
 
 test "Space on Ride on rides on, and the next Space pauses" {
   tab = start_ride()
@@ -36,13 +34,13 @@ test "holding Space on Lob only chooses it, and a press on the street gives Spac
   tab_to(tab, "Lob")
   tab.key_down("space")
   for _ in 0..3 { tab.key_repeat("space") }
-  expect arc(tab) == "Lob"
+  expect chosen_arc(tab) == "Lob"
   tab.key_up("space")
-  expect arc(tab) == "Lob" and tab.is_visible("Throw") and counts(tab)[1] == "15"
+  expect chosen_arc(tab) == "Lob" and tab.is_visible("Throw") and counts(tab)[1] == "15"
 
   pin(tab, 0.0, 0.0, 3.0)
   tab.press("space")
-  expect arc(tab) == "Lob" and counts(tab)[1] == "14"
+  expect chosen_arc(tab) == "Lob" and counts(tab)[1] == "14"
 }
 
 test "Space throws after clicks, whatever keys came between" {
@@ -54,7 +52,7 @@ test "Space throws after clicks, whatever keys came between" {
   expect tab.is_visible(help)
   tab.press("escape")
   tab.press("space")
-  expect arc(tab) == "Lob" and counts(tab)[1] == "14" and not tab.is_visible(help)
+  expect chosen_arc(tab) == "Lob" and counts(tab)[1] == "14" and not tab.is_visible(help)
 }
 
 // Paused, with one favor thrown, so that "All streets" has a question to ask.
@@ -72,11 +70,7 @@ fn after_tabbing(take tab: BrowserTab, stops: Int, key: Str, repeats: Int) -> Te
   for _ in 0..repeats { tab.key_repeat(key) }
   tab.key_up(key)
   expect counts(tab).is_empty() or counts(tab)[1] == before
-
-  screen = tab.screen()
-  tab.store(:local, "throws-from-the-float-muted", none)
-  tab.close()
-  screen
+  read_and_close(tab)
 }
 
 test "on each button that Tab reaches, a held Space or Enter does what one Enter does" {
@@ -96,7 +90,7 @@ test "Space goes on pressing a button that was tabbed to, whatever keys came bet
   tab = pause_after_a_throw()
   tab_to(tab, "Lob")
   for key in ["space", "enter", "1", "left", "?", "escape", "space"] { tab.press(key) }
-  expect arc(tab) == "Lob" and tab.is_visible("Throw") and counts(tab)[1] == "14"
+  expect chosen_arc(tab) == "Lob" and tab.is_visible("Throw") and counts(tab)[1] == "14"
 
   tab_to(tab, "Throw", key: "tab")
   tab.press("space")
@@ -161,7 +155,7 @@ test "Space presses a button that Tab reached from outside the page" {
   tab.focus("Lob")
   tab.key_up("tab")
   tab.press("space")
-  expect arc(tab) == "Lob" and counts(tab)[1] == "14"
+  expect chosen_arc(tab) == "Lob" and counts(tab)[1] == "14"
 }
 
 test "after riding on with Escape, Space pauses and doesn't press the button that was tabbed to" {
@@ -172,20 +166,20 @@ test "after riding on with Escape, Space pauses and doesn't press the button tha
   expect tab.is_focused(button)
   tab.press("escape")
   tab.press("space")
-  expect tab.is_visible("Throw") and arc(tab) == "Toss" and counts(tab)[1] == "15"
+  expect tab.is_visible("Throw") and chosen_arc(tab) == "Toss" and counts(tab)[1] == "15"
 }
 
 test "an Escape that doesn't ride on leaves Space with the button that was tabbed to" {
   tab = start_ride()
   tab_to(tab, "Dart")
   for key in ["escape", "space"] { tab.press(key) }
-  expect tab.is_visible("Pause and aim") and arc(tab) == "Dart"
+  expect tab.is_visible("Pause and aim") and chosen_arc(tab) == "Dart"
 
   tab_to(tab, "Pause and aim", key: "tab")
   tab.press("space")
   tab_to(tab, "Lob")
   for key in ["?", "escape", "space"] { tab.press(key) }
-  expect tab.is_visible("Throw") and arc(tab) == "Lob" and counts(tab)[1] == "15"
+  expect tab.is_visible("Throw") and chosen_arc(tab) == "Lob" and counts(tab)[1] == "15"
 
   tab_to(tab, "Throw", key: "tab")
   for key in ["space", "space"] { tab.press(key) }
@@ -215,6 +209,6 @@ test "whichever button was tabbed to, and however I ride on, Space then pauses a
 
     expect tab.is_visible("Pause and aim")
     expect_space_throws(tab)
-    expect arc(tab) == "Toss" and tab.is_visible("Turn sound off")
+    expect chosen_arc(tab) == "Toss" and tab.is_visible("Turn sound off")
   }
 }

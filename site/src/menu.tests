@@ -1,12 +1,11 @@
 import test_tabs { BrowserTab, css, role, wait }
 import ./numbered
 import ./player {
-  counts, empty_the_basket, hex, number_field, open_menu, progress, ride_number, start_ride, street,
+  chosen_arc, counts, empty_the_basket, hex, number_field, open_menu, progress, ride_number,
+  scores_key, start_ride, street,
 }
 
 with test_tabs
-
-const slot = "throws-from-the-float"
 
 test "the menu lists the streets, and its own parade is no part of the player's" {
   tab = open_menu()
@@ -21,7 +20,7 @@ test "the menu lists the streets, and its own parade is no part of the player's"
   wait(3s)
   tab.click("Ride Grand Parade")
   expect counts(tab) == ["0 of 29", "30", "0", "0"] and progress(tab) == "0"
-  expect tab.stored(:local, slot) is none
+  expect tab.stored(:local, scores_key) is none
 }
 
 fn colors_across(tab: BrowserTab) -> List<Text> {
@@ -46,7 +45,11 @@ test "Space starts the first street, and doesn't also pause it" {
 
 test "saved scores show their rosettes, and one that's impossible is ignored" {
   tab = open_menu()
-  tab.store(:local, slot, `{"best_scores":{"thimble_lane":12,"bobbin_bend":9,"cobble_hill":23}}`)
+  tab.store(
+    :local,
+    scores_key,
+    `{"best_scores":{"thimble_lane":12,"bobbin_bend":9,"cobble_hill":23}}`,
+  )
   tab.reload()
   expect tab.texts(css("small"))[..3] == ["Best: 12 of 12", "Best: 9 of 18", "22 people, 24 favors"]
   expect tab.count(css(".rosette-gold")) == 1 and tab.count(css(".rosette-bronze")) == 1
@@ -56,7 +59,7 @@ test "saved scores show their rosettes, and one that's impossible is ignored" {
 test "a worse ride leaves the best score alone" {
   set_time_limit(120s)
   tab = start_ride()
-  tab.store(:local, slot, `{"best_scores":{"thimble_lane":7}}`)
+  tab.store(:local, scores_key, `{"best_scores":{"thimble_lane":7}}`)
   for _ in 0..30 { tab.press("space") }
   wait(8s)
 
@@ -70,7 +73,7 @@ test "a worse ride leaves the best score alone" {
 test "a worse ride leaves alone a best score that this tab hasn't heard of" {
   set_time_limit(120s)
   tab = start_ride()
-  tab.store(:local, slot, `{"best_scores":{"thimble_lane":11}}`, is_heard: false)
+  tab.store(:local, scores_key, `{"best_scores":{"thimble_lane":11}}`, is_heard: false)
   for _ in 0..30 { tab.press("space") }
   wait(8s)
   expect tab.texts(css("h1")) == ["1 of 12 pleased"] and tab.texts(css("dd")).last() == "11"
@@ -81,7 +84,7 @@ test "a worse ride leaves alone a best score that this tab hasn't heard of" {
 test "a better ride replaces the best score of its own street, and no other" {
   set_time_limit(120s)
   tab = open_menu()
-  tab.store(:local, slot, `{"best_scores":{"thimble_lane":7,"bobbin_bend":0}}`)
+  tab.store(:local, scores_key, `{"best_scores":{"thimble_lane":7,"bobbin_bend":0}}`)
   tab.click("Ride Bobbin Bend")
   for _ in 0..42 { tab.press("space") }
   wait(8s)
@@ -113,7 +116,7 @@ test "keys don't reach the game from behind the question about leaving" {
   tab.press("3")
   tab.press_in("Stay", "space")
   expect tab.is_visible("Throw") and counts(tab)[1] == "14"
-  expect tab.texts(css("[aria-pressed=true]")) == ["Toss"]
+  expect chosen_arc(tab) == "Toss"
 }
 
 test "the browser asks before a reload only while that would lose a ride's throws" {
@@ -173,7 +176,7 @@ test "the fifth card describes the street that's typed, and Ride starts it" {
 
 test "each number has its own best score, and the field starts at the lowest without a gold" {
   tab = open_menu()
-  tab.store(:local, slot, `{"best_scores":{"thimble_lane":9,"1":15,"2":1,"3":15,"4":14}}`)
+  tab.store(:local, scores_key, `{"best_scores":{"thimble_lane":9,"1":15,"2":1,"3":15,"4":14}}`)
   tab.reload()
   expect tab.texts(css("small"))[0] == "Best: 9 of 12" and tab.count(css(".rosette-silver")) == 1
   expect tab.value(number_field) == "2" and fifth_card(tab) == ["Street 2", "Best: 1 of 12"]
@@ -191,7 +194,7 @@ test "the field starts at 999 if only that lacks a gold, and at 1 if none does" 
   (golds, start) = each((998, "999"), (999, "1"))
   scores = List.filled_by(golds, i => "\"{i + 1}\":{numbered.crowd_size(i + 1)}").join(",")
   tab = open_menu()
-  tab.store(:local, slot, "\{\"best_scores\":\{{scores}}}")
+  tab.store(:local, scores_key, "\{\"best_scores\":\{{scores}}}")
   tab.reload()
   expect tab.value(number_field) == start
 }

@@ -1,6 +1,6 @@
 import test_tabs { BrowserTab, wait }
 import ./helpers { all_routes, number_of }
-import ./player { hex, open_menu, pixel_of, street }
+import ./player { hex, open_menu, pin, pixel_of, street }
 import ./routes { Route }
 import ./vector { Vector }
 
@@ -49,10 +49,8 @@ fn count_tags(width: Int, route: Route, time: Duration, neighbors: [Str]) -> Int
   // The pin goes on the road, so that its thread crosses no name.
   seconds = F64(time.ms()) / 1000.0
   parade = route.parade()
-  road = pixel_of(tab, seconds, parade.street.float_at(seconds).offset(ahead: 1.0), route: route)
-  tab.point_at(street, road.x, road.y)
-  tab.pointer_down()
-  tab.pointer_up()
+  road = parade.street.float_at(seconds).offset(ahead: 1.0)
+  pin(tab, seconds, road.x, road.y, route: route)
   wait(250ms)
 
   homes = neighbors.map(name => parade.crowd[number_of(parade, name)].home)

@@ -6,8 +6,8 @@ import ./flight { Throw }
 import ./helpers { all_routes, named_routes, number_of }
 import ./planner
 import ./player {
-  color_of, empty_the_basket, is_inside, number_field, open_menu, pin, pixel_of, ride, start_ride,
-  street,
+  color_of, empty_the_basket, is_inside, number_field, open_menu, pin, pixel_of, ride, scores_key,
+  set_throw, start_ride, street, window_of,
 }
 import ./routes { Route }
 import ./vector { Vector }
@@ -73,8 +73,8 @@ test "on a phone, the street stays put as the caption changes and empties" {
   expect tab.count(words) == 0 and tab.bounding_box(street) == box
 }
 
-// A pause on some street, with the pin at a child's feet.
-data Scene { route: Route, seconds: F64, pin: Vector, caption: Text }
+// A pause on some street, with a toss set to land at a child's feet.
+data Scene { route: Route, seconds: F64, plan: Throw, caption: Text }
 
 // Advice that follows news of a bend and a bump is longer than any other caption.
 fn find_wordiest(routes: [Route]) -> Scene {
@@ -88,8 +88,7 @@ fn find_wordiest(routes: [Route]) -> Scene {
         plan = Throw.landing_on(parade.crowd[child].home, parade.street, seconds, :toss)
         if not motion.contains("bump") or plan.aim.length() > 9.0 { continue }
         advice = helpers.advice(parade, plan) else continue
-        point = parade.street.hand_at(seconds).on_ground() + plan.aim
-        scenes.push(Scene { route, seconds, pin: point, caption: "{motion} {advice}" })
+        scenes.push(Scene { route, seconds, plan, caption: "{motion} {advice}" })
       }
 
       for _ in 0..30 { parade.tick() }
@@ -106,17 +105,14 @@ fn show_longest_caption(routes: [Route], has_touch: Bool) -> BrowserTab {
   tab = open_menu(has_touch: has_touch)
   ride(tab, scene.route)
   wait(Duration.from_ms((scene.seconds * 1000.0).round().to_int_clamped()))
-  pixel = pixel_of(tab, scene.seconds, scene.pin, route: scene.route)
-  tab.point_at(street, pixel.x, pixel.y)
-  tab.pointer_down()
-  tab.pointer_up()
+  set_throw(tab, scene.seconds, scene.plan, route: scene.route)
   expect tab.texts(words) == [scene.caption]
   tab
 }
 
 fn expect_apart_in_window(parts: [BoundingBox], width: Int, height: Int) {
   for i, part in parts {
-    expect is_inside(part, BoundingBox { x: 0.0, y: 0.0, width: F64(width), height: F64(height) })
+    expect is_inside(part, window_of(width, height))
     expect not parts[..i].any(other => other.overlaps(part))
   }
 }
@@ -175,7 +171,7 @@ test "on a phone, all five cards show whole without scrolling" {
   tab = open_menu(has_touch: each(false, true))
   scores = `"thimble_lane":12,"bobbin_bend":18,"cobble_hill":22,"grand_parade":29,"999":23`
   for saved in ["", scores] {
-    tab.store(:local, "throws-from-the-float", "\{\"best_scores\":\{{saved}}}")
+    tab.store(:local, scores_key, "\{\"best_scores\":\{{saved}}}")
     for (width, height) in phones {
       tab.resize(width, height)
       for typed in ["999", "998", "abc"] {

@@ -1,4 +1,4 @@
-import ./helpers { all_routes }
+import ./helpers { all_routes, pin_for }
 import ./medals
 
 // A ride of the player's own, and each person who was seen to go for each favor.
@@ -25,7 +25,7 @@ fn replay(route: Route, cues: [Cue]) -> Replay {
 
 // These are the street's sizes on two phones, upright and on their sides, and on a laptop.
 fn expect_in_view(parade: Parade, cue: Cue) {
-  pin = parade.street.hand_at(parade.now()).on_ground() + cue.throw.aim
+  pin = pin_for(parade.street, parade.now(), cue.throw)
   for (width, height) in [
     (360.0, 415.0), (667.0, 247.0), (740.0, 232.0), (800.0, 232.0), (1280.0, 672.0),
   ] {

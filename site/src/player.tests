@@ -1,12 +1,17 @@
 // What the page tests have in common.
-import test_tabs { BoundingBox, BrowserTab, TestColor, becomes_true, css, open_blank_tab, wait }
+import test_tabs { BoundingBox, BrowserTab, TestColor, becomes_true, css, open_blank_tab, role }
 import ./camera { Camera, Flat }
 import ./flight { Arc, Throw }
-import ./helpers { number_of, thimble_lane }
+import ./helpers { number_of, pin_for, thimble_lane }
 import ./routes { Route }
 import ./vector { Vector }
 
 pub const street = css(".street")
+pub const pin_blue = "#1f6fe0"
+
+// Where the best scores are saved. It isn't taken from records.stet, so that a change there, which
+// would lose them, fails the tests.
+pub const scores_key = "throws-from-the-float"
 
 // Thimble Lane starts with 22 m of straight, so after t seconds the seamstress is at x = 1.9t -
 // 0.9.
@@ -16,13 +21,27 @@ pub fn start_ride(has_touch: Bool = false) -> BrowserTab {
   tab
 }
 
-pub fn open_menu(has_touch: Bool = false) -> BrowserTab {
-  tab = open_blank_tab()
+// Tabs share what they save, unless they name different browsers.
+pub fn open_menu(
+  has_touch: Bool = false,
+  browser: Str = "tab",
+  width: Int = 900,
+  height: Int = 600,
+) -> BrowserTab {
+  tab = open_blank_tab(browser: browser)
   if has_touch { tab.add_touch_screen() }
-  tab.resize(900, 600)
+  tab.resize(width, height)
   tab.set_frame_rate(4)
   tab.visit("/")
   tab
+}
+
+// Gives what the tab was showing, and leaves the sound on for the next one.
+pub fn read_and_close(tab: BrowserTab) -> Text {
+  screen = tab.screen()
+  tab.store(:local, "throws-from-the-float-muted", none)
+  tab.close()
+  screen
 }
 
 pub const number_field = "Street number"
@@ -50,6 +69,14 @@ pub fn counts(tab: BrowserTab) -> List<Text> { tab.texts(css(".counts dd")) }
 
 pub fn progress(tab: BrowserTab) -> Text? { tab.attribute(css(".ribbon"), "aria-valuenow") }
 
+pub fn caption(tab: BrowserTab) -> Text { tab.texts(role(:status)).join("") }
+
+pub fn chosen_arc(tab: BrowserTab) -> Text { tab.texts(css("[aria-pressed=true]")).join("") }
+
+pub fn window_of(width: Int, height: Int) -> BoundingBox {
+  BoundingBox { x: 0.0, y: 0.0, width: F64(width), height: F64(height) }
+}
+
 pub fn is_inside(inner: BoundingBox, outer: BoundingBox) -> Bool {
   inner.x >= outer.x
     and inner.x + inner.width <= outer.x + outer.width
@@ -70,16 +97,23 @@ pub fn color_of(tab: BrowserTab, seconds: F64, point: Vector, route: Route = thi
 
 pub fn hex(color: TestColor) -> Text { "#{color.r.hex(2)}{color.g.hex(2)}{color.b.hex(2)}" }
 
-pub fn point_at(tab: BrowserTab, seconds: F64, point: Vector) {
-  pixel = pixel_of(tab, seconds, point)
+pub fn point_at(tab: BrowserTab, seconds: F64, point: Vector, route: Route = thimble_lane) {
+  pixel = pixel_of(tab, seconds, point, route: route)
   tab.point_at(street, pixel.x, pixel.y)
 }
 
 // Presses on the street, which pauses the ride and puts the pin there.
-pub fn pin(tab: BrowserTab, seconds: F64, x: F64, y: F64) {
-  point_at(tab, seconds, Vector { x, y })
+pub fn pin(tab: BrowserTab, seconds: F64, x: F64, y: F64, route: Route = thimble_lane) {
+  point_at(tab, seconds, Vector { x, y }, route: route)
   tab.pointer_down()
   tab.pointer_up()
+}
+
+// Pauses the ride, and sets this throw's pin and arc.
+pub fn set_throw(tab: BrowserTab, seconds: F64, throw: Throw, route: Route = thimble_lane) {
+  point = pin_for(route.street(), seconds, throw)
+  pin(tab, seconds, point.x, point.y, route: route)
+  tab.press("{Int(throw.arc) + 1}")
 }
 
 const lane = thimble_lane.parade()
@@ -100,9 +134,7 @@ pub fn past(name: Str, seconds: F64, meters: F64) -> Vector {
 
 // Sets a throw to land on this spot of Thimble Lane, allowing for the float's motion.
 pub fn aim_at(tab: BrowserTab, seconds: F64, target: Vector, arc: Arc) {
-  point = lane.street.hand_at(seconds) + Throw.landing_on(target, lane.street, seconds, arc).aim
-  pin(tab, seconds, point.x, point.y)
-  tab.press("{Int(arc) + 1}")
+  set_throw(tab, seconds, Throw.landing_on(target, lane.street, seconds, arc))
 }
 
 pub fn throw_at(tab: BrowserTab, seconds: F64, target: Vector, arc: Arc) {

@@ -1,7 +1,9 @@
 // The seamstress's throws, made again by a player with a mouse.
 import test_tabs { BrowserTab, css, open_blank_tab, wait }
 import ./planner { Cue }
-import ./player { empty_the_basket, number_field, open_menu, pixel_of, ride, street }
+import ./player {
+  empty_the_basket, number_field, open_menu, pixel_of, ride, scores_key, set_throw, street,
+}
 import ./routes { Route }
 
 with test_tabs
@@ -12,13 +14,7 @@ fn play(tab: BrowserTab, route: Route, cues: [Cue]) {
   for cue in cues {
     wait(1s * (cue.tick - tick) / 120)
     tick = cue.tick
-    seconds = F64(tick) / 120.0
-    pin = route.street().hand_at(seconds).on_ground() + cue.throw.aim
-    pixel = pixel_of(tab, seconds, pin, route: route)
-    tab.point_at(street, pixel.x, pixel.y)
-    tab.pointer_down()
-    tab.pointer_up()
-    tab.press("{Int(cue.throw.arc) + 1}")
+    set_throw(tab, F64(tick) / 120.0, cue.throw, route: route)
     tab.press("space")
   }
 
@@ -37,7 +33,7 @@ fn wait_for_ending(tab: BrowserTab) {
 test "her throws win gold on Streets 1 and 3, and each number keeps its own best" {
   set_time_limit(5m)
   tab = open_menu()
-  tab.store(:local, "throws-from-the-float", `{"best_scores":{"thimble_lane":9}}`)
+  tab.store(:local, scores_key, `{"best_scores":{"thimble_lane":9}}`)
   for (number, throws, verdict) in [
     (1, 15, "15 of 15"), (3, 15, "15 of 15"), (2, 1, "1 of 12"), (2, 0, "0 of 12"),
   ] {
@@ -57,14 +53,6 @@ test "her throws win gold on Streets 1 and 3, and each number keeps its own best
   expect tab.texts(css("small"))[4] == "13 people, 16 favors"
 }
 
-fn open_browser(name: Str, width: Int, height: Int) -> BrowserTab {
-  tab = open_blank_tab(browser: name)
-  tab.resize(width, height)
-  tab.set_frame_rate(4)
-  tab.visit("/")
-  tab
-}
-
 // Where each person is along the ribbon, their build and their side.
 fn beads(tab: BrowserTab) -> List<Text?> {
   List
@@ -75,7 +63,7 @@ fn beads(tab: BrowserTab) -> List<Text?> {
 test "Street 412 is the same on a laptop, and on a phone that comes to it from Street 411" {
   set_time_limit(5m)
   route = Route.numbered(412)
-  laptop = open_browser("laptop", 1280, 800)
+  laptop = open_menu(browser: "laptop", width: 1280, height: 800)
   ride(laptop, route)
   crowd = beads(laptop)
   play(laptop, route, planner.plan(route))
@@ -83,7 +71,7 @@ test "Street 412 is the same on a laptop, and on a phone that comes to it from S
   roll = laptop.texts(css("li"))
   laptop.close()
 
-  phone = open_browser("phone", 360, 640)
+  phone = open_menu(browser: "phone", width: 360, height: 640)
   ride(phone, :numbered(411))
   expect beads(phone) != crowd
   empty_the_basket(phone, Route.numbered(411).favors())

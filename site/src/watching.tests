@@ -1,17 +1,17 @@
 // "Show me how", as it's seen on the page.
 import test_tabs { BrowserTab, css, role, wait }
 import ./commentary
-import ./helpers { grand_parade, thimble_lane }
+import ./helpers { grand_parade, pin_for, thimble_lane }
 import ./planner
-import ./player { color_of, counts, empty_the_basket, open_menu, progress, ride, street }
+import ./player {
+  caption, color_of, counts, empty_the_basket, open_menu, pin_blue, progress, ride, scores_key,
+  street,
+}
 import ./routes { Route }
 import ./vector { up }
 
 with test_tabs
 
-const slot = "throws-from-the-float"
-
-fn caption(tab: BrowserTab) -> Text { tab.texts(role(:status)).join("") }
 fn is_stopped(tab: BrowserTab) -> Bool { tab.count(css(".stage.paused")) == 1 }
 fn is_at_ending(tab: BrowserTab) -> Bool { tab.is_visible("Who got what") }
 
@@ -59,7 +59,7 @@ test "she pleases all of Thimble Lane, and then I'm back at my own ending" {
   tab = open_menu()
   tab.click("Ride Thimble Lane")
   wait(32s)
-  (ending, saved) = (tab.screen(), tab.stored(:local, slot))
+  (ending, saved) = (tab.screen(), tab.stored(:local, scores_key))
   tab.click("Show me how")
   expect tab.is_visible("Watching") and counts(tab) == ["0 of 12", "15", "0", "0"]
   expect tab.texts(css(".controls button")) == ["Stop watching Esc", "Hold Space"]
@@ -70,7 +70,7 @@ test "she pleases all of Thimble Lane, and then I'm back at my own ending" {
   expect stops.any(stop => stop.caption == "A lob to draw Lofty Sam away from Wren.")
   expect last == ["12 of 12", "3", "12", "0"]
 
-  expect tab.screen() == ending and tab.stored(:local, slot) == saved
+  expect tab.screen() == ending and tab.stored(:local, scores_key) == saved
   expect tab.texts(css("h1")) == ["0 of 12 pleased"] and tab.texts(css("dd"))[3..] == ["15", "0"]
 }
 
@@ -115,8 +115,8 @@ test "nothing moves her pin or throws for her, and Space holds her ride" {
 
   first = planner.plan(grand_parade)[0]
   seconds = F64(first.tick) / 120.0
-  pin = grand_parade.street().hand_at(seconds).on_ground() + first.throw.aim
-  expect color_of(tab, seconds, pin + up(0.75), route: grand_parade) == "#1f6fe0"
+  pin = pin_for(grand_parade.street(), seconds, first.throw)
+  expect color_of(tab, seconds, pin + up(0.75), route: grand_parade) == pin_blue
 
   before = snapshot(tab)
   tab.point_at(street, 300.0, 300.0)
@@ -164,7 +164,7 @@ test "Hold and the help each stop a favor in the air, and closing the help doesn
 test "every way of stopping leaves my ending and my best alone, and asks nothing" {
   set_time_limit(3m)
   tab = reach_ending(grand_parade)
-  (ending, saved) = (tab.screen(), tab.stored(:local, slot))
+  (ending, saved) = (tab.screen(), tab.stored(:local, scores_key))
   for way in ["escape", "click", "double click", "tab and space", "All streets"] {
     tab.click("Show me how")
     expect counts(tab) == ["0 of 29", "30", "0", "0"] and tab.is_visible("Hold")
@@ -181,7 +181,7 @@ test "every way of stopping leaves my ending and my best alone, and asks nothing
     if way != "All streets" { expect tab.screen() == ending }
   }
 
-  expect tab.is_visible("Ride Grand Parade") and tab.stored(:local, slot) == saved
+  expect tab.is_visible("Ride Grand Parade") and tab.stored(:local, scores_key) == saved
   tab.click("Ride Grand Parade")
   expect not tab.is_visible("Watching") and tab.is_visible("Pause and aim")
 }
