@@ -1,5 +1,5 @@
 import test_tabs { css, wait }
-import ./player { open_menu, progress, start_ride, street }
+import ./player { empty_the_basket, open_menu, progress, start_ride, street }
 
 with test_tabs
 
@@ -15,9 +15,9 @@ test "every screen fits a small phone" {
   expect throw.y + throw.height <= 640.0 and tab.bounding_box(street).height > 340.0
   expect not tab.overflows_horizontally(css("html"))
 
-  for _ in 0..29 { tab.press("space") }
-  wait(8s)
-  expect tab.is_visible("Who got what") and not tab.overflows_horizontally(css("html"))
+  tab.press("space")
+  empty_the_basket(tab, 14, within: 8s)
+  expect not tab.overflows_horizontally(css("html"))
 }
 
 test "a minute in a hidden tab counts as one frame" {

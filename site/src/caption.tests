@@ -1,6 +1,8 @@
 import test_tabs { BrowserTab, css, role, wait }
 import ./flight { Arc }
-import ./player { aim_at, before, caption, counts, home_of, past, pin, start_ride, throw_at }
+import ./player {
+  aim_at, before, caption, counts, home_of, past, pin, start_ride, throw_at, wait_for_ending,
+}
 import ./vector { Vector }
 
 with test_tabs
@@ -73,7 +75,7 @@ test "Old Fen scoops up a dart from 0.6 m toward the road, but not from 1 m" {
   throw_at(tab, 10.0, home_of("Old Fen") + Vector { y: gap }, :dart)
   wait(1s)
   expect caption(tab) == report
-  wait(21s)
+  wait_for_ending(tab, 21s)
   expect tab.texts(css("dd"))[1..3] == [caught, dropped]
   expect tab.texts(css("h1")) == ["{caught} of 12 pleased"]
 }
@@ -106,7 +108,7 @@ test "once a dart is on its way to Wren, the caption says so and doesn't ask for
   aim_at(tab, 15.0, past("Wren", 15.0, 0.6), :dart)
   expect caption(tab).ends_with(". A favor is already on its way to Wren.")
   tab.click("Ride on")
-  wait(18s)
+  wait_for_ending(tab, 18s)
   expect tab.texts(css("li")).has("Wren yellow star")
 }
 

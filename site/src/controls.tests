@@ -1,7 +1,7 @@
 import test_tabs { BrowserTab, css, wait }
 import ./player {
   chosen_arc, color_of, counts, open_menu, pin, pin_blue, pixel_of, point_at, progress,
-  read_and_close, start_ride, street,
+  read_and_close, start_ride, street, throw_many,
 }
 
 with test_tabs
@@ -214,7 +214,7 @@ test "the float doesn't hurry to the finish until the last favor has been seen t
   set_time_limit(120s)
   tab = start_ride()
   tab.click("Lob")
-  for _ in 0..30 { tab.press("space") }
+  throw_many(tab, 15)
   wait(2500ms)
   expect counts(tab)[1] == "0" and progress(tab) == "8"
 }

@@ -1,7 +1,7 @@
 // What's in view when the ending opens.
 import test_tabs { BoundingBox, BrowserTab, becomes_true, css, wait }
 import ./helpers { all_routes }
-import ./player { empty_the_basket, is_inside, open_menu, ride, window_of }
+import ./player { empty_the_basket, is_inside, open_menu, ride, wait_for_ending, window_of }
 import ./routes { Route }
 import ./seating
 
@@ -37,7 +37,7 @@ test "the ending opens on the whole picture and the score, after my ride and aft
   tab = open_menu()
   tab.resize(width, height)
   ride(tab, route)
-  wait(45s)
+  wait_for_ending(tab, 45s)
   expect tab.texts(score) == ["0 of {route.crowd_size()} pleased"]
   for is_back_from_watching in [false, true] {
     if is_back_from_watching {

@@ -1,6 +1,8 @@
 // What Space does, once the player has tabbed to a button or gone back to the pointer.
 import test_tabs { BrowserTab, css, role, wait }
-import ./player { chosen_arc, counts, pin, progress, read_and_close, start_ride, street }
+import ./player {
+  chosen_arc, counts, pause_after_a_throw, pin, progress, read_and_close, start_ride, street,
+}
 
 with test_tabs
 
@@ -55,13 +57,6 @@ test "Space throws after clicks, whatever keys came between" {
   expect chosen_arc(tab) == "Lob" and counts(tab)[1] == "14" and not tab.is_visible(help)
 }
 
-// Paused, with one favor thrown, so that "All streets" has a question to ask.
-fn pause_after_a_throw() -> BrowserTab {
-  tab = start_ride()
-  for _ in 0..3 { tab.press("space") }
-  tab
-}
-
 // What shows once a key has been held on the button that's this many stops back from Throw.
 fn after_tabbing(take tab: BrowserTab, stops: Int, key: Str, repeats: Int) -> Text {
   for _ in 0..stops { tab.press("shift+tab") }
@@ -108,8 +103,7 @@ fn expect_space_throws(tab: BrowserTab) {
 test "a click or a tap on any button, even in a dialog, gives Space back until the next Tab" {
   set_time_limit(120s)
   is_touch = each(false, true)
-  tab = start_ride(has_touch: is_touch)
-  for _ in 0..3 { tab.press("space") }
+  tab = pause_after_a_throw(has_touch: is_touch)
   for (tabbed, key, pressed) in [
     ("Lob", "1", "Lob"),
     ("Toss", "1", "Dart"),

@@ -1,8 +1,8 @@
 import test_tabs { BrowserTab, css, role, wait }
 import ./numbered
 import ./player {
-  chosen_arc, counts, empty_the_basket, hex, number_field, open_menu, progress, ride_number,
-  scores_key, start_ride, street,
+  chosen_arc, counts, empty_the_basket, hex, number_field, open_menu, pause_after_a_throw, progress,
+  ride_number, scores_key, start_ride, street, throw_many,
 }
 
 with test_tabs
@@ -60,8 +60,7 @@ test "a worse ride leaves the best score alone" {
   set_time_limit(120s)
   tab = start_ride()
   tab.store(:local, scores_key, `{"best_scores":{"thimble_lane":7}}`)
-  for _ in 0..30 { tab.press("space") }
-  wait(8s)
+  empty_the_basket(tab, 15, within: 8s)
 
   // From the start of the street, only Robin is in range.
   expect tab.texts(css("h1")) == ["1 of 12 pleased"] and tab.texts(css("dd")).last() == "7"
@@ -74,8 +73,7 @@ test "a worse ride leaves alone a best score that this tab hasn't heard of" {
   set_time_limit(120s)
   tab = start_ride()
   tab.store(:local, scores_key, `{"best_scores":{"thimble_lane":11}}`, is_heard: false)
-  for _ in 0..30 { tab.press("space") }
-  wait(8s)
+  empty_the_basket(tab, 15, within: 8s)
   expect tab.texts(css("h1")) == ["1 of 12 pleased"] and tab.texts(css("dd")).last() == "11"
   tab.reload()
   expect tab.texts(css("small"))[0] == "Best: 11 of 12"
@@ -86,8 +84,7 @@ test "a better ride replaces the best score of its own street, and no other" {
   tab = open_menu()
   tab.store(:local, scores_key, `{"best_scores":{"thimble_lane":7,"bobbin_bend":0}}`)
   tab.click("Ride Bobbin Bend")
-  for _ in 0..42 { tab.press("space") }
-  wait(8s)
+  empty_the_basket(tab, 21, within: 8s)
   expect tab.texts(css("h1")) == ["1 of 18 pleased"]
   tab.reload()
   expect tab.texts(css("small"))[..2] == ["Best: 7 of 12", "Best: 1 of 18"]
@@ -95,8 +92,7 @@ test "a better ride replaces the best score of its own street, and no other" {
 
 test "leaving after a throw asks first, and the float waits for the answer" {
   tab = start_ride()
-  tab.press("space")
-  tab.press("space")
+  throw_many(tab, 1)
   tab.click("All streets")
   wait(2s)
   tab.click("Stay")
@@ -110,8 +106,7 @@ test "leaving after a throw asks first, and the float waits for the answer" {
 }
 
 test "keys don't reach the game from behind the question about leaving" {
-  tab = start_ride()
-  for _ in 0..3 { tab.press("space") }
+  tab = pause_after_a_throw()
   tab.click("All streets")
   tab.press("3")
   tab.press_in("Stay", "space")
@@ -126,7 +121,7 @@ test "the browser asks before a reload only while that would lose a ride's throw
   expect tab.browser_messages() == []
 
   tab.click("Ride Thimble Lane")
-  for _ in 0..2 { tab.press("space") }
+  throw_many(tab, 1)
   tab.reload()
   expect tab.browser_messages() == ["Leave site?"]
 
@@ -134,9 +129,7 @@ test "the browser asks before a reload only while that would lose a ride's throw
   wait(3s)
   tab.reload()
   tab.click("Ride Thimble Lane")
-  for _ in 0..30 { tab.press("space") }
-  wait(8s)
-  expect tab.is_visible("Who got what")
+  empty_the_basket(tab, 15, within: 8s)
   tab.reload()
   expect tab.browser_messages() == ["Leave site?"]
 }

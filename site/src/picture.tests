@@ -1,14 +1,13 @@
 import test_tabs { BrowserTab, becomes_true, css, role, wait }
 import ./camera { Flat }
-import ./player { counts, hex, home_of, open_menu, pin, ride_number, start_ride, throw_at, toss_to }
+import ./player {
+  counts, hex, home_of, is_at_ending, open_menu, pin, ride_number, start_ride, throw_at, throw_many,
+  toss_to, wait_for_ending,
+}
 import ./png { Image }
 import ./routes { Route }
 
 with test_tabs
-
-fn throw_many(tab: BrowserTab, count: Int) {
-  for _ in 0..2 * count { tab.press("space") }
-}
 
 // The pin starts at the nearest person, and is moved back from there to allow for the drift.
 fn throw_well(tab: BrowserTab, outward: Str) {
@@ -35,7 +34,7 @@ fn play_to_the_picture() -> BrowserTab {
   wait(4s)
   throw_many(tab, 12)
   expect tab.is_disabled("Pause and aim")
-  expect becomes_true(6s, () => tab.is_visible("Who got what"))
+  wait_for_ending(tab, 6s)
   tab
 }
 
@@ -46,7 +45,7 @@ fn drop_the_rest(tab: BrowserTab, seconds: F64, count: Int) {
     tab.press("space")
   }
 
-  expect becomes_true(8s, () => tab.is_visible("Who got what"))
+  wait_for_ending(tab, 8s)
 }
 
 fn rosettes(tab: BrowserTab) -> List<Text> {
@@ -121,7 +120,7 @@ test "a favor that was scooped up is held in the picture, and listed as caught" 
   tab = start_steady_ride()
   wait(10s)
   throw_at(tab, 10.0, home_of("Old Fen"), :dart)
-  wait(22s)
+  wait_for_ending(tab, 22s)
   expect tab.texts(css("h1")) == ["1 of 12 pleased"]
   expect tab.texts(css("dd")) == ["0 of 5", "1", "0", "14", "1"]
   expect tab.texts(css("li"))[3] == "Old Fen red heart"
@@ -134,7 +133,7 @@ test "a ride with no throws ends with a full basket, and leads on to the next st
 
   // Sixty meters take 31.6 seconds.
   wait(31500ms)
-  expect not tab.is_visible("Who got what")
+  expect not is_at_ending(tab)
   wait(250ms)
   expect tab.texts(css("dd")) == ["0 of 5", "0", "0", "15", "0"]
   expect color_at(tab, Flat { x: 5.3, y: seats.size.y - 1.66 }) == "#e8384f"
@@ -241,13 +240,13 @@ fn pixel_in_file(meters: F64) -> Int { (meters * 1800.0 / seats.size.x).to_int_c
 test "the saved file is the crowd picture of the ride that has just ended" {
   set_time_limit(120s)
   tab = start_steady_ride()
-  wait(32s)
+  wait_for_ending(tab, 32s)
   first = save_and_compare(tab)
 
   tab.click("Ride again")
   wait(5s)
   toss_to(tab, 5.0, "Robin")
-  wait(27s)
+  wait_for_ending(tab, 27s)
   second = save_and_compare(tab)
 
   // There's sky beside Robin in the first, and the red heart in the second.
@@ -260,7 +259,7 @@ test "Street 999's picture is saved under its name" {
   set_time_limit(120s)
   tab = open_menu()
   ride_number(tab, "999")
-  wait(45s)
+  wait_for_ending(tab, 45s)
   expect tab.texts(css("h1")) == ["0 of 23 pleased"]
   _ = save(tab)
   expect tab.downloads()[0].name == "Street 999.png"
@@ -269,10 +268,10 @@ test "Street 999's picture is saved under its name" {
 test "the saved picture is the same after the seamstress has shown how" {
   set_time_limit(3m)
   tab = start_steady_ride()
-  wait(32s)
+  wait_for_ending(tab, 32s)
   _ = save(tab)
   tab.click("Show me how")
-  expect becomes_true(60s, () => tab.is_visible("Who got what"))
+  wait_for_ending(tab, 60s)
   expect tab.texts(css("dd")) == ["0 of 5", "0", "0", "15", "0"]
   _ = save(tab)
   expect tab.downloads()[1] == tab.downloads()[0]
@@ -297,7 +296,7 @@ test "on a phone, scrolling the enlarged picture brings each of 29 names into vi
   tab.set_reduced_motion(true)
   tab.resize(width, height)
   tab.tap("Ride Grand Parade")
-  wait(34s)
+  wait_for_ending(tab, 34s)
   tab.tap(picture)
 
   crowd = Route.named(:grand_parade).parade().crowd
@@ -327,7 +326,7 @@ test "on a phone, scrolling the enlarged picture brings each of 29 names into vi
 test "Enter enlarges the picture and Close returns, and the saved file is unchanged" {
   set_time_limit(120s)
   tab = start_steady_ride()
-  wait(32s)
+  wait_for_ending(tab, 32s)
   _ = save(tab)
   small = tab.bounding_box(css("canvas"))
   tab.press_in(picture, "enter")
@@ -374,7 +373,7 @@ fn expect_lettered(seen: Lettering, text: Str) {
 test "the picture letters every name and both counts to their last characters" {
   set_time_limit(120s)
   tab = start_steady_ride()
-  wait(32s)
+  wait_for_ending(tab, 32s)
   file = save(tab)
   for (text, rise) in [("In the basket: 15", 1.7), ("Dropped: 0", 0.85)] {
     center = Flat { x: 3.7, y: seats.size.y - rise }

@@ -58,10 +58,29 @@ pub fn ride(tab: BrowserTab, route: Route) {
   }
 }
 
-// Throws this many favors as they come, which hurries the float to the ending.
-pub fn empty_the_basket(tab: BrowserTab, favors: Int) {
+// Throws this many favors at once, each at wherever the pin starts.
+pub fn throw_many(tab: BrowserTab, favors: Int) {
   for _ in 0..2 * favors { tab.press("space") }
-  expect becomes_true(12s, () => tab.is_visible("Who got what"))
+}
+
+pub fn is_at_ending(tab: BrowserTab) -> Bool { tab.is_visible("Who got what") }
+
+pub fn wait_for_ending(tab: BrowserTab, within: Duration) {
+  expect becomes_true(within, () => is_at_ending(tab))
+}
+
+// An empty basket hurries the float to the ending.
+pub fn empty_the_basket(tab: BrowserTab, favors: Int, within: Duration = 12s) {
+  throw_many(tab, favors)
+  wait_for_ending(tab, within)
+}
+
+// Paused, with one favor thrown, so that "All streets" has a question to ask.
+pub fn pause_after_a_throw(has_touch: Bool = false) -> BrowserTab {
+  tab = start_ride(has_touch: has_touch)
+  throw_many(tab, 1)
+  tab.press("space")
+  tab
 }
 
 // The figures for pleased, in the basket, caught and dropped.

@@ -3,6 +3,7 @@ import test_tabs { BrowserTab, css, open_blank_tab, wait }
 import ./planner { Cue }
 import ./player {
   empty_the_basket, number_field, open_menu, pixel_of, ride, scores_key, set_throw, street,
+  wait_for_ending,
 }
 import ./routes { Route }
 
@@ -18,16 +19,7 @@ fn play(tab: BrowserTab, route: Route, cues: [Cue]) {
     tab.press("space")
   }
 
-  wait_for_ending(tab)
-}
-
-fn wait_for_ending(tab: BrowserTab) {
-  for _ in 0..10 {
-    if tab.is_visible("Who got what") { return }
-    wait(5s)
-  }
-
-  panic("the ride hasn't ended")
+  wait_for_ending(tab, 45s)
 }
 
 test "her throws win gold on Streets 1 and 3, and each number keeps its own best" {

@@ -1,5 +1,5 @@
 import test_tabs { wait }
-import ./player { home_of, start_ride, throw_at }
+import ./player { empty_the_basket, home_of, start_ride, throw_at }
 
 test "sound that's turned off stays off after a reload" with test_tabs {
   tab = start_ride()
@@ -24,9 +24,8 @@ test "nothing sounds while the sound is off, from the first throw to the fanfare
   tab = start_ride()
   tab.press("m")
   wait(1s)
-  for _ in 0..30 { tab.press("space") }
-  wait(8s)
-  expect tab.is_visible("Who got what") and Speaker.play.calls.size == 0
+  empty_the_basket(tab, 15, within: 8s)
+  expect Speaker.play.calls.size == 0
 
   tab.click("Ride again")
   tab.press("m")

@@ -4,8 +4,8 @@ import ./commentary
 import ./helpers { grand_parade, pin_for, thimble_lane }
 import ./planner
 import ./player {
-  caption, color_of, counts, empty_the_basket, open_menu, pin_blue, progress, ride, scores_key,
-  street,
+  caption, color_of, counts, empty_the_basket, is_at_ending, open_menu, pin_blue, progress, ride,
+  scores_key, street, wait_for_ending,
 }
 import ./routes { Route }
 import ./vector { up }
@@ -13,7 +13,6 @@ import ./vector { up }
 with test_tabs
 
 fn is_stopped(tab: BrowserTab) -> Bool { tab.count(css(".stage.paused")) == 1 }
-fn is_at_ending(tab: BrowserTab) -> Bool { tab.is_visible("Who got what") }
 
 fn reach_ending(route: Route) -> BrowserTab {
   tab = open_menu()
@@ -58,7 +57,7 @@ test "she pleases all of Thimble Lane, and then I'm back at my own ending" {
   set_time_limit(3m)
   tab = open_menu()
   tab.click("Ride Thimble Lane")
-  wait(32s)
+  wait_for_ending(tab, 32s)
   (ending, saved) = (tab.screen(), tab.stored(:local, scores_key))
   tab.click("Show me how")
   expect tab.is_visible("Watching") and counts(tab) == ["0 of 12", "15", "0", "0"]
