@@ -150,3 +150,30 @@ test "once I've thrown to Pip, the news about Robin isn't shown again" {
   wait(750ms)
   expect caption(tab) == "Pip caught the yellow star!"
 }
+
+test "there's no warning about Lofty Sam once both hands are full" {
+  set_time_limit(120s)
+  tab = start_ride()
+  wait(14s)
+  for _ in 0..2 { throw_at(tab, 14.0, home_of("Wren"), :toss) }
+  wait(2s)
+  aim_at(tab, 16.0, home_of("Wren"), :toss)
+  expect caption(tab) == "The float is doing 1.9 m/s round a left bend."
+  tab.click("Throw")
+  wait(1500ms)
+  expect caption(tab) == "Wren caught the teal fish!"
+  expect counts(tab) == ["2 of 12", "12", "3", "0"]
+}
+
+test "a pause says how to aim until I've thrown two" {
+  how_to_aim = "Drag the blue pin, allow for the drift that the gold beads show, and press Throw."
+  tab = start_ride()
+  for way_on in ["escape", "space", "space"] {
+    tab.press("space")
+    expect caption(tab) == "The float is doing 1.9 m/s. {how_to_aim}"
+    tab.press(way_on)
+  }
+
+  tab.press("space")
+  expect caption(tab) == "The float is doing 1.9 m/s."
+}

@@ -26,8 +26,7 @@ test "the float's motion is described on a straight, a bend and both sides of a 
 
 test "there's no talk of decoys for a child who stands alone" {
   parade = parade_at(thimble_lane, 7.0)
-  pip = parade.crowd[number_of(parade, "Pip")]
-  expect advice(parade, Throw.landing_on(pip.home, parade.street, parade.now(), :toss)) is none
+  expect advice(parade, toss_at(parade, "Pip")) is none
 }
 
 // A ride with no throws yet, when the float is nearly level with this person.
@@ -100,6 +99,33 @@ test "of Finch's two top hats, the warning names the one who is now in the way" 
   expect catcher_of(parade, dart) == "Maypole Max"
   expect advice(parade, dart)
     == "Maypole Max will grab what's meant for Finch. Lob a decoy a few steps to one side first."
+}
+
+// A toss that would land at this person's place.
+fn toss_at(parade: Parade, name: Str) -> Throw {
+  Throw.landing_on(parade.crowd[number_of(parade, name)].home, parade.street, parade.now(), :toss)
+}
+
+test "there's a warning about Giant Noor, who is too far from Ash for the table to count" {
+  var parade = parade_at(:numbered(319), 11.0)
+  (noor, ash) = (number_of(parade, "Giant Noor"), number_of(parade, "Ash"))
+  expect parade.crowd[noor].home.distance_to(parade.crowd[ash].home).is_near(2.12, 0.005)
+  toss = toss_at(parade, "Ash")
+  expect advice(parade, toss)
+    == "Giant Noor will grab what's meant for Ash. Lob a decoy a few steps to one side first."
+  expect parade.throw(toss)
+  while parade.news.is_empty() { parade.tick() }
+  expect describe(parade, parade.news[0]) == "Giant Noor caught the red heart!"
+}
+
+test "there's no warning about a deck chair, though the seamstress uses a decoy for one" {
+  parade = parade_at(grand_parade, 19.0)
+  toss = toss_at(parade, "Old Frankie")
+  expect advice(parade, toss) is none and catcher_of(parade, toss) == "Skyward Shay"
+
+  var showing = Showing(grand_parade)
+  while showing.parade.now() < 19.0 { showing.tick() }
+  expect while_watching(showing) == "A lob to draw Skyward Shay away from Old Frankie."
 }
 
 type Aside = Int where -25 <= it <= 25

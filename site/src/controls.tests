@@ -1,8 +1,9 @@
 import test_tabs { BrowserTab, css, wait }
 import ./player {
-  chosen_arc, color_of, counts, open_menu, pin, pin_blue, pixel_of, point_at, progress,
-  read_and_close, start_ride, street, throw_many,
+  chosen_arc, color_of, counts, home_of, open_menu, pin, pin_blue, pixel_of, point_at, progress,
+  read_and_close, start_ride, street, throw_at, throw_many, wait_for_ending,
 }
+import ./vector { up }
 
 with test_tabs
 
@@ -229,4 +230,23 @@ test "the ring that gives the landing away is gone from the later streets" {
   // A toss drifts 1.15 s × 3 m/s = 3.45 m, in 13 steps from bead to bead.
   expect color_of(tab, 0.0, Vector { x: -1.0 + 2.0 * 3.45 / 13.0, y: -4.0 }) == "#f2b33d"
   expect color_of(tab, 0.0, Vector { x: 2.79, y: -4.0 }) == "#eddfc2"
+}
+
+test "the pin starts at the nearest person who isn't after a favor, and the arc lasts for a ride" {
+  set_time_limit(120s)
+  tab = start_ride()
+  wait(5s)
+  tab.press("space")
+  wait(250ms)
+  expect color_of(tab, 5.0, home_of("Robin") + up(0.75)) == pin_blue
+  throw_at(tab, 5.0, home_of("Robin"), :lob)
+  wait(500ms)
+  tab.press("space")
+  wait(250ms)
+  expect color_of(tab, 5.5, home_of("Pip") + up(0.75)) == pin_blue and chosen_arc(tab) == "Lob"
+
+  tab.press("escape")
+  wait_for_ending(tab, 27s)
+  tab.click("Ride again")
+  expect chosen_arc(tab) == "Toss"
 }

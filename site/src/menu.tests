@@ -37,6 +37,19 @@ test "the menu's parade rolls on, unless the player has asked for reduced motion
   expect (colors_across(tab) == before) == is_reduced
 }
 
+test "the menu's parade starts again once it's over, and no score is saved" {
+  set_time_limit(120s)
+  tab = open_menu()
+  wait(1s)
+  early = colors_across(tab)
+
+  // From 2.5 seconds in, the 98 meters take 30.17 more, which is 121 frames.
+  wait(30s)
+  expect colors_across(tab) != early
+  wait(250ms)
+  expect colors_across(tab) == early and tab.stored(:local, scores_key) is none
+}
+
 test "Space starts the first street, and doesn't also pause it" {
   tab = open_menu()
   tab.press("space")

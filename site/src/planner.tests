@@ -1,4 +1,5 @@
-import ./helpers { all_routes, pin_for }
+import ./commentary
+import ./helpers { all_routes, pin_for, thimble_lane }
 import ./medals
 
 // A ride of the player's own, and each person who was seen to go for each favor.
@@ -63,4 +64,29 @@ test "on every street, her throws earn a player gold, and each does what it's me
       }
     }
   }
+}
+
+test "her twelve throws on Thimble Lane" {
+  parade = thimble_lane.parade()
+  expect plan(thimble_lane).map(cue => (F64(cue.tick) / 120.0, commentary.announce(parade, cue)))
+    == [
+      (1.75, "A toss for Robin."),
+      (4.25, "A toss for Pip."),
+      (5.25, "A toss for Jules."),
+      (7.5, "A toss for Old Fen."),
+      (12.0, "A lob to draw Lofty Sam away from Wren."),
+      (13.25, "A dart for Wren."),
+      (16.0, "A toss for Noor."),
+      (17.0, "A toss for Bo."),
+      (18.5, "A toss for Old Sidney."),
+      (21.75, "A lob to draw Big Alder away from Kit."),
+      (23.0, "A dart for Kit."),
+      (24.75, "A toss for Minnow."),
+    ]
+}
+
+test "the 1,003 shown rides have 22,248 throws, of which 4,677 are decoys" {
+  set_time_limit(5m)
+  cues = all_routes.flat_map(plan)
+  expect cues.size == 22248 and cues.count(cue => cue.purpose is :decoy(_, _)) == 4677
 }
