@@ -1,14 +1,12 @@
 // What the page says about a ride while it's going on.
 import ./favors
 import ./flight { Flight, Throw }
+import ./guarding { guards_of }
 import ./parade { News, Parade }
 import ./planner { Cue }
 import ./showing { Showing }
 import ./street { Street }
 import ./vector { Vector }
-
-// A greedy person guards any child who is this close to them.
-const guarding_distance = 2.5
 
 // A dart that would land this far behind a child goes by at the height of their hands.
 const just_past = 0.6
@@ -118,14 +116,6 @@ pub fn tip_about(parade: Parade, child: Int) -> Tip? {
 // Nobody is warned off a throw that the child would get.
 pub fn Tip.advice(self, parade: Parade, plan: Throw) -> Text? {
   if @is_warning and taker_of(parade, plan) == @child { none } else { @words }
-}
-
-fn guards_of(parade: Parade, child: Int) -> List<Int> {
-  parade.everyone().filter(person => {
-    spectator = parade.crowd[person]
-    is_near = spectator.home.distance_to(parade.crowd[child].home) < guarding_distance
-    is_near and spectator.build.is_greedy() and parade.basket.has_free_hand(person)
-  })
 }
 
 fn dart_past(parade: Parade, feet: Vector) -> Throw {

@@ -1,6 +1,7 @@
 // The crowd on a numbered street, which is put together from parties of people who came together.
 import random { Rng }
 import ./camera { tilt }
+import ./guarding { counts_for_table }
 import ./numbered { Level, roll }
 import ./routes { Place }
 import ./spectator { Build, Spectator }
@@ -156,20 +157,16 @@ fn stand(edit rng: Rng, party: Party, start: Int, is_near: Bool) -> List<Place> 
 // A bend squeezes a party or stretches it, and can turn it so that one is straight behind another.
 fn stands_well(places: [Place], street: Street, level: Level) -> Bool {
   crowd = places.map(place => place.spectator(street))
-  guarded = crowd.count(child => crowd.any(hat => is_guarding(hat, child)))
+  guarded = crowd.count(child => crowd.any(hat => counts_for_table(hat, child)))
 
   // A top hat who is passed first gets a favor first, and that can be a decoy by accident. So that
   // aim alone won't do, some children come before theirs.
-  early =
-    crowd.count(child => crowd.any(hat => is_guarding(hat, child) and child.home.x < hat.home.x))
+  early = crowd.count(
+    child => crowd.any(hat => counts_for_table(hat, child) and child.home.x < hat.home.x)
+  )
   guarded >= level.guarded
     and early >= 2
     and crowd.all(one => crowd.all(other => one.home == other.home or not is_in_way(other, one)))
-}
-
-// In every party, the children are further back than the top hats.
-fn is_guarding(hat: Spectator, child: Spectator) -> Bool {
-  hat.build == :tall and child.build == :child and hat.home.distance_to(child.home) <= 1.95
 }
 
 fn is_in_way(front: Spectator, behind: Spectator) -> Bool {

@@ -2,6 +2,7 @@
 // copy of the parade, and keeps the first that does what she means it to.
 import ./camera { Camera }
 import ./flight { Arc, Throw, longest_throw }
+import ./guarding
 import ./parade { Parade, ticks_a_second }
 import ./routes { Place, Route }
 import ./vector { Vector }
@@ -14,9 +15,7 @@ const beat = ticks_a_second / 4
 const lead = 6.0
 const lag = 5.0
 
-// A decoy is for a top hat who stands this near, and has done its work once they've gone this much
-// further off.
-const guarding_distance = 2.5
+// A decoy has done its work once the top hat has gone this much further from their ward.
 const least_lure = 0.5
 
 pub type Purpose = gift(person: Int) | decoy(guard: Int, ward: Int)
@@ -73,7 +72,7 @@ fn Draft.serve_by_decoy(edit self, places: [Place], person: Int) -> Bool {
   waiting = draft.parade.everyone().filter(other => not draft.has_served(other))
   pairs = waiting.flat_map(guard => {
     waiting
-      .filter(ward => is_guarding(draft.parade, places, guard, ward))
+      .filter(ward => guarding.calls_for_decoy(draft.parade.crowd, places, guard, ward))
       .map(ward => (guard, ward))
   })
 
@@ -96,13 +95,6 @@ fn Draft.serve_by_decoy(edit self, places: [Place], person: Int) -> Bool {
   }
 
   false
-}
-
-fn is_guarding(parade: Parade, places: [Place], guard: Int, ward: Int) -> Bool {
-  places[guard].build.is_greedy()
-    and places[ward].build is :child | :seated
-    and places[ward].side.abs() > places[guard].side.abs()
-    and parade.crowd[guard].home.distance_to(parade.crowd[ward].home) < guarding_distance
 }
 
 // Darts a favor to each of `wards` while the decoy that was just thrown is in the air. She waits
