@@ -6,9 +6,9 @@ import ./parade { News, Parade }
 import ./planner { Cue }
 import ./showing { Showing }
 import ./street { Street }
-import ./vector { Vector }
+import ./throws { taker_of }
 
-// A dart that would land this far behind a child goes by at the height of their hands.
+// How far past a child's feet the caption's dart lands, in meters.
 const just_past = 0.6
 
 const seconds_of_news = 3.5
@@ -85,19 +85,19 @@ pub fn child_aimed_at(parade: Parade, plan: Throw) -> Int? {
     .min_by(child => parade.crowd[child].home.distance_to(point))
 }
 
-// What there is to say about a guarded child, wherever the pin is.
+// What there is to say about a guarded child who has no favor, wherever the pin is.
 pub type Tip { child: Int, words: Text, is_warning: Bool = false }
 
 pub fn tip_about(parade: Parade, child: Int) -> Tip? {
   name = parade.crowd[child].name
   guards = guards_of(parade, child)
   if guards.is_empty() { return none }
-  if is_about_to_get_one(parade, child) {
+  if throws.foresee(parade, news => news.outcome == :pleased(child)) is not none {
     return Tip { child, words: "A favor is already on its way to {name}." }
   }
 
   // Of two guards, the one to name is whoever would take a dart, or else one who has been lured.
-  catcher = taker_of(parade, dart_past(parade, parade.crowd[child].position))
+  catcher = taker_of(parade, throws.landing_past(parade, child, just_past, :dart))
   guard = parade.crowd[try guards.min_by(it => (catcher != it, parade.crowd[it].chase is none))]
   if guard.chase is none {
     words =
@@ -116,23 +116,4 @@ pub fn tip_about(parade: Parade, child: Int) -> Tip? {
 // Nobody is warned off a throw that the child would get.
 pub fn Tip.advice(self, parade: Parade, plan: Throw) -> Text? {
   if @is_warning and taker_of(parade, plan) == @child { none } else { @words }
-}
-
-fn dart_past(parade: Parade, feet: Vector) -> Throw {
-  outward = feet - parade.street.hand_at(parade.now()).on_ground()
-  Throw.landing_on(feet + outward.with_length(just_past), parade.street, parade.now(), :dart)
-}
-
-// Who would get this throw, if it were made now. It's tried on a copy of the parade.
-fn taker_of(take parade: Parade, throw: Throw) -> Int? {
-  favor = parade.basket.thrown
-  if not parade.throw(throw) { return none }
-  while parade.basket.fates[favor] == :in_air { parade.tick() }
-  if parade.basket.fates[favor] is :caught(person) { person } else { none }
-}
-
-// Whether this child, who has no favor yet, will get one if nothing more is thrown.
-fn is_about_to_get_one(take parade: Parade, child: Int) -> Bool {
-  while parade.basket.fates.has(:in_air) { parade.tick() }
-  parade.basket.is_pleased(child)
 }

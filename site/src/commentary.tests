@@ -4,6 +4,7 @@ import ./helpers { advice, all_routes, grand_parade, number_of, parade_at, thimb
 import ./routes { Route }
 import ./spectator { Build }
 import ./street { Stretch }
+import ./vector { Vector }
 
 test "the float's motion is described on a straight, a bend and both sides of a bump" {
   street = Street {

@@ -9,6 +9,7 @@ import ./records
 import ./routes { Route }
 import ./showing { Showing }
 import ./sound
+import ./throws
 import ./vector { Vector }
 
 // Once the basket is empty, the rest of the street goes by this many times faster.
@@ -183,7 +184,7 @@ pub fn start_aiming() {
   if @parade.nearest_hopeful() is some(person) { aim_at(@parade.crowd[person].position) }
 }
 
-pub fn aim_at(point: Vector) { set_aim(point - @parade.street.hand_at(@parade.now())) }
+pub fn aim_at(point: Vector) { set_aim(throws.aim_for(@parade, point)) }
 
 pub fn nudge_aim(step: Vector) { set_aim(@plan.aim + step) }
 

@@ -5,7 +5,7 @@ import ./flight { Arc, Throw, longest_throw }
 import ./guarding
 import ./parade { Parade, ticks_a_second }
 import ./routes { Place, Route }
-import ./vector { Vector }
+import ./throws
 
 // She throws only on the beat, so her throws are at least a quarter second apart.
 const beat = ticks_a_second / 4
@@ -14,6 +14,9 @@ const beat = ticks_a_second / 4
 // behind.
 const lead = 6.0
 const lag = 5.0
+
+// How far past someone's feet she tries to land their favor, in meters.
+const distances_past = [0.9, 0.3]
 
 // A decoy has done its work once the top hat has gone this much further from their ward.
 const least_lure = 0.5
@@ -84,8 +87,9 @@ fn Draft.serve_by_decoy(edit self, places: [Place], person: Int) -> Bool {
       // The decoy is named for someone on the guard's other side.
       ward = wards.first_where(it => (places[it].along - place.along) * aside < 0.0) else continue
       spot = draft.parade.street.pose_at(place.along).offset(ahead: aside, right: place.side * 0.9)
+      decoy = throws.landing_on(draft.parade, spot, arc)
       var lured = draft
-      if lured.throw_at(spot, arc, :decoy(guard, ward)) and lured.slip_past(guard, ward, wards) {
+      if lured.try_throw(decoy, :decoy(guard, ward)) and lured.slip_past(guard, ward, wards) {
         self = lured
         return true
       }
@@ -112,13 +116,12 @@ fn Draft.slip_past(edit self, guard: Int, named: Int, wards: [Int]) -> Bool {
   wards.all(ward => @has_served(ward))
 }
 
-// A favor that would land a little past someone goes by at the height of their hands.
 fn Draft.give(edit self, person: Int, arcs: [Arc]) -> Bool {
-  feet = copy @parade.crowd[person].position
-  outward = feet - @parade.street.hand_at(@parade.now()).on_ground()
   for arc in arcs {
-    for beyond in [0.9, 0.3] {
-      if @throw_at(feet + outward.with_length(beyond), arc, :gift(person)) { return true }
+    for meters in distances_past {
+      if @try_throw(throws.landing_past(@parade, person, meters, arc), :gift(person)) {
+        return true
+      }
     }
   }
 
@@ -126,10 +129,8 @@ fn Draft.give(edit self, person: Int, arcs: [Arc]) -> Bool {
 }
 
 // Makes the throw and goes on to the next beat, unless it wouldn't do, and then nothing changes.
-fn Draft.throw_at(edit self, target: Vector, arc: Arc, purpose: Purpose) -> Bool {
-  throw = Throw.landing_on(target, @parade.street, @parade.now(), arc)
-  pin = @parade.street.hand_at(@parade.now()).on_ground() + throw.aim
-  if throw.aim.length() > longest_throw or not is_in_view(@parade, pin, purpose) { return false }
+fn Draft.try_throw(edit self, throw: Throw, purpose: Purpose) -> Bool {
+  if throw.aim.length() > longest_throw or not is_in_view(@parade, throw, purpose) { return false }
 
   var thrown = Draft {
     parade: @parade,
@@ -144,7 +145,8 @@ fn Draft.throw_at(edit self, target: Vector, arc: Arc, purpose: Purpose) -> Bool
 
 // Whether a phone would show the pin, and those whom the caption names. On its side it can lose the
 // near sidewalk on a bend, so then only the pin is asked for.
-fn is_in_view(parade: Parade, pin: Vector, purpose: Purpose) -> Bool {
+fn is_in_view(parade: Parade, throw: Throw, purpose: Purpose) -> Bool {
+  pin = throws.pin_of(parade, throw)
   upright = Camera.following(parade.street, parade.now(), 360.0, 350.0)
   sideways = Camera.following(parade.street, parade.now(), 800.0, 230.0)
   named: List<Int> = match purpose {
@@ -159,14 +161,7 @@ fn is_in_view(parade: Parade, pin: Vector, purpose: Purpose) -> Bool {
 
 // Whether every favor goes to the person it's meant for, if she throws no more. A new throw can
 // spoil one that's still in the air, so they're all looked at.
-fn comes_true(take parade: Parade, cues: [Cue]) -> Bool {
-  while parade.basket.fates.has(:in_air) {
-    heard = parade.news.size
-    parade.tick()
-    for news in parade.news[heard..] {
-      if news.outcome != :pleased(cues[news.favor].purpose.catcher()) { return false }
-    }
-  }
-
-  true
+fn comes_true(parade: Parade, cues: [Cue]) -> Bool {
+  throws.foresee(parade, news => news.outcome != :pleased(cues[news.favor].purpose.catcher()))
+    is none
 }

@@ -5,6 +5,7 @@ import ../flight { Flight, Throw }
 import ../names
 import ../parade { Parade }
 import ../spectator { Spectator }
+import ../throws
 import ./felt { Pen, at }
 
 // `thread` is how much of the flight to give away, from 0 to 1.
@@ -23,7 +24,7 @@ pub fn draw_below(pen: Pen, guide: Guide, parade: Parade) {
 
   flight = Flight(parade.street, parade.now(), guide.plan)
   end = flight.position_at(time_along(flight, guide.thread))
-  felt.cord(pen, flatten(flight.start.on_ground()), flatten(end.on_ground()), 0.07, felt.shade)
+  felt.cord(pen, flatten(throws.under_hand(parade)), flatten(end.on_ground()), 0.07, felt.shade)
 }
 
 // `scale` is in pixels a meter, and keeps the names large enough to read on a phone.
@@ -35,7 +36,7 @@ pub fn draw_above(pen: Pen, guide: Guide, parade: Parade, scale: F64) {
   draw_names(pen, parade.crowd, names.letter_size(scale))
 
   flight = Flight(parade.street, parade.now(), guide.plan)
-  pin = flatten(flight.start.on_ground() + guide.plan.aim)
+  pin = flatten(throws.pin_of(parade, guide.plan))
   draw_drift(pen, pin, flatten(flight.landing()), guide.thread)
   draw_thread(pen, flight, guide.thread)
   draw_pin(pen, pin)
