@@ -18,6 +18,13 @@ const lag = 5.0
 // How far past someone's feet she tries to land their favor, in meters.
 const distances_past = [0.9, 0.3]
 
+// A decoy lands this many meters along the street from a top hat, which is as far as any will run.
+const decoy_aside = 2.2
+
+// It lands this share of the way from the middle of the road to their place. That's a little in
+// front of them, and so further from those behind.
+const decoy_depth = 0.9
+
 // A decoy has done its work once the top hat has gone this much further from their ward.
 const least_lure = 0.5
 
@@ -68,29 +75,31 @@ fn Draft.serve(edit self, place: Place, person: Int) -> Bool {
   false
 }
 
-// Serves a top hat and everyone behind them, if this person is one of those. Otherwise, or if no
-// decoy works, nothing changes.
-fn Draft.serve_by_decoy(edit self, places: [Place], person: Int) -> Bool {
-  var draft = self
-  waiting = draft.parade.everyone().filter(other => not draft.has_served(other))
-  pairs = waiting.flat_map(guard => {
-    waiting
-      .filter(ward => guarding.calls_for_decoy(draft.parade.crowd, places, guard, ward))
-      .map(ward => (guard, ward))
-  })
+// A top hat and those behind them, none of whom has been served.
+data Huddle { guard: Int, wards: List<Int> }
 
-  (guard, _) = pairs.first_where(pair => pair.0 == person or pair.1 == person) else return false
-  wards = pairs.filter(pair => pair.0 == guard).map(pair => pair.1)
-  place = places[guard]
-  while draft.along() < place.along + lag {
-    for (arc, aside) in [(Arc.lob, 2.2), (:lob, -2.2), (:toss, 2.2), (:toss, -2.2)] {
-      // The decoy is named for someone on the guard's other side.
-      ward = wards.first_where(it => (places[it].along - place.along) * aside < 0.0) else continue
-      spot = draft.parade.street.pose_at(place.along).offset(ahead: aside, right: place.side * 0.9)
-      decoy = throws.landing_on(draft.parade, spot, arc)
-      var lured = draft
-      if lured.try_throw(decoy, :decoy(guard, ward)) and lured.slip_past(guard, ward, wards) {
-        self = lured
+// The first that this person is part of.
+fn Draft.huddle_of(self, places: [Place], person: Int) -> Huddle? {
+  waiting = @parade.everyone().filter(other => not @has_served(other))
+  for guard in waiting {
+    wards = waiting.filter(ward => guarding.calls_for_decoy(@parade.crowd, places, guard, ward))
+    if wards.has(person) or (guard == person and not wards.is_empty()) {
+      return Huddle { guard, wards }
+    }
+  }
+
+  none
+}
+
+// Serves this person's whole huddle. If they aren't in one, or no decoy works, nothing changes.
+fn Draft.serve_by_decoy(edit self, places: [Place], person: Int) -> Bool {
+  huddle = @huddle_of(places, person) else return false
+  var draft = copy self
+  while draft.along() < places[huddle.guard].along + lag {
+    for arc in [Arc.lob, :toss] {
+      for aside in [decoy_aside, -decoy_aside] {
+        served = draft.after_decoy(places, huddle, arc, aside) else continue
+        self = served
         return true
       }
     }
@@ -101,19 +110,31 @@ fn Draft.serve_by_decoy(edit self, places: [Place], person: Int) -> Bool {
   false
 }
 
-// Darts a favor to each of `wards` while the decoy that was just thrown is in the air. She waits
+// The draft once the huddle has been served, if a decoy this far ahead of its guard would do that.
+fn Draft.after_decoy(self, places: [Place], huddle: Huddle, arc: Arc, aside: F64) -> Draft? {
+  hat = places[huddle.guard]
+
+  // The decoy is named for someone on the guard's other side.
+  named = try huddle.wards.first_where(ward => (places[ward].along - hat.along) * aside < 0.0)
+  spot = @parade.street.pose_at(hat.along).offset(ahead: aside, right: hat.side * decoy_depth)
+  var lured = self
+  is_thrown = lured.try_throw(throws.landing_on(@parade, spot, arc), :decoy(huddle.guard, named))
+  if is_thrown and lured.slip_past(huddle, named) { lured } else { none }
+}
+
+// Darts a favor to each of the wards while the decoy that was just thrown is in the air. She waits
 // until it has drawn the guard away from `named`.
-fn Draft.slip_past(edit self, guard: Int, named: Int, wards: [Int]) -> Bool {
+fn Draft.slip_past(edit self, huddle: Huddle, named: Int) -> Bool {
   decoy = @cues.size - 1
   while @parade.basket.fates[decoy] == :in_air {
-    (hat, feet) = (@parade.crowd[guard], @parade.crowd[named].home)
+    (hat, feet) = (@parade.crowd[huddle.guard], @parade.crowd[named].home)
     is_lured = hat.chase?.favor == some(decoy)
       and hat.position.distance_to(feet) >= hat.home.distance_to(feet) + least_lure
-    next = wards.first_where(ward => not @has_served(ward)) else break
+    next = huddle.wards.first_where(ward => not @has_served(ward)) else break
     if not (is_lured and @give(next, [Arc.dart])) { @wait() }
   }
 
-  wards.all(ward => @has_served(ward))
+  huddle.wards.all(ward => @has_served(ward))
 }
 
 fn Draft.give(edit self, person: Int, arcs: [Arc]) -> Bool {
