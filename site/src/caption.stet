@@ -3,7 +3,7 @@ import ./commentary
 import ./game
 
 live words = match game.phase {
-  :aiming => while_aiming()
+  :aiming => commentary.while_aiming(game.parade, game.plan, kept: @tip)
   :watching(showing) => commentary.while_watching(showing)
   else => commentary.while_riding(game.parade)
 }
@@ -16,14 +16,6 @@ live child: Int? = if game.phase == :aiming {
 }
 
 live tip = if @child is some(child) { commentary.tip_about(game.parade, child) } else { none }
-
-fn while_aiming() -> Text {
-  parade = game.parade
-  motion = commentary.motion(parade.street, parade.now())
-  if @tip?.advice(parade, game.plan) is some(advice) { return "{motion} {advice}" }
-  if parade.basket.thrown >= 2 { return motion }
-  "{motion} Drag the blue pin, allow for the drift that the gold beads show, and press Throw."
-}
 
 pub view Caption() {
   <p class="caption" role="status">

@@ -23,6 +23,15 @@ pub fn while_riding(parade: Parade) -> Text {
   }
 }
 
+// `kept` is a tip that has already been worked out for this moment of the parade. It changes no
+// word, but saves playing the parade forward again if it's about the child who is aimed at.
+pub fn while_aiming(parade: Parade, plan: Throw, kept: Tip? = none) -> Text {
+  float = motion(parade.street, parade.now())
+  if advise(parade, plan, kept) is some(advice) { return "{float} {advice}" }
+  if parade.basket.thrown >= 2 { return float }
+  "{float} Drag the blue pin, allow for the drift that the gold beads show, and press Throw."
+}
+
 pub fn while_watching(showing: Showing) -> Text {
   parade = showing.parade
   if showing.cue() is some(cue) { return announce(parade, cue) }
@@ -76,6 +85,14 @@ pub fn motion(street: Street, now: F64) -> Text {
   words + "."
 }
 
+fn advise(parade: Parade, plan: Throw, kept: Tip?) -> Text? {
+  child = try child_aimed_at(parade, plan)
+  tip = try (if kept?.child == some(child) { kept } else { tip_about(parade, child) })
+
+  // Nobody is warned off a throw that the child would get.
+  if tip.is_warning and taker_of(parade, plan) == child { none } else { tip.words }
+}
+
 // The nearest child who has no favor, if this throw would come down within a few steps of one.
 pub fn child_aimed_at(parade: Parade, plan: Throw) -> Int? {
   point = Flight(parade.street, parade.now(), plan).landing()
@@ -111,9 +128,4 @@ pub fn tip_about(parade: Parade, child: Int) -> Tip? {
   }
 
   Tip { child, words: "{guard.name} has gone for the decoy. Now dart one just past {name}'s feet!" }
-}
-
-// Nobody is warned off a throw that the child would get.
-pub fn Tip.advice(self, parade: Parade, plan: Throw) -> Text? {
-  if @is_warning and taker_of(parade, plan) == @child { none } else { @words }
 }

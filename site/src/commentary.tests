@@ -1,6 +1,6 @@
 import random
 import ./flight { Arc }
-import ./helpers { advice, all_routes, grand_parade, number_of, parade_at, thimble_lane }
+import ./helpers { all_routes, grand_parade, number_of, parade_at, thimble_lane }
 import ./routes { Route }
 import ./spectator { Build }
 import ./street { Stretch }
@@ -23,6 +23,14 @@ test "the float's motion is described on a straight, a bend and both sides of a 
   expect motion(street, 7.0) == "The float is doing 2.0 m/s round a left bend."
   expect motion(street, 12.3)
     == "The float is doing 2.0 m/s round a right bend, and dropping off a bump, so throws fall short."
+}
+
+// What the caption says after the float's motion, unless that's only how to aim.
+fn advice(parade: Parade, plan: Throw, kept: Tip? = none) -> Text? {
+  caption = while_aiming(parade, plan, kept: kept)
+  rest = caption.strip_prefix(motion(parade.street, parade.now())) else panic("no motion")
+  words = try rest.strip_prefix(" ")
+  if words.starts_with("Drag the blue pin") { none } else { Text(words) }
 }
 
 test "there's no talk of decoys for a child who stands alone" {
@@ -221,7 +229,10 @@ test "whatever is in the air and however the throw is set, the advice fits what 
     if not parade.can_throw() { continue }
     plan = draw_throw(edit rng, parade, target)
     child = child_aimed_at(parade, plan) else continue
-    kind = kind_of(parade.crowd[child].name, advice(parade, plan))
+
+    // The page keeps a tip while the pin is dragged, and this drag began at the target.
+    words = advice(parade, plan, kept: tip_about(parade, target))
+    kind = kind_of(parade.crowd[child].name, words)
     expect kind == right_kind(parade, child, plan)
     seen.get_or_insert(kind, 0) += 1
   }

@@ -1,5 +1,4 @@
 // What the tests have in common. Those that open the page have more in player.tests.
-import ./commentary
 import ./flight { Throw }
 import ./named { Named }
 import ./parade { Parade }
@@ -31,10 +30,4 @@ pub fn parade_at(route: Route, seconds: F64) -> Parade {
 // Where the pin stands for this throw, if it's set this long into a ride.
 pub fn pin_for(street: Street, seconds: F64, throw: Throw) -> Vector {
   street.hand_at(seconds).on_ground() + throw.aim
-}
-
-// What the caption advises someone who is setting this throw.
-pub fn advice(parade: Parade, plan: Throw) -> Text? {
-  tip = try commentary.tip_about(parade, try commentary.child_aimed_at(parade, plan))
-  tip.advice(parade, plan)
 }

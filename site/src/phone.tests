@@ -83,19 +83,18 @@ fn find_wordiest(routes: [Route]) -> Scene {
     var parade = route.parade()
     while parade.can_throw() {
       seconds = parade.now()
-      motion = commentary.motion(parade.street, seconds)
+      is_on_a_bump = commentary.motion(parade.street, seconds).contains("bump")
       for child in parade.children() {
         plan = Throw.landing_on(parade.crowd[child].home, parade.street, seconds, :toss)
-        if not motion.contains("bump") or plan.aim.length() > 9.0 { continue }
-        advice = helpers.advice(parade, plan) else continue
-        scenes.push(Scene { route, seconds, plan, caption: "{motion} {advice}" })
+        if not is_on_a_bump or plan.aim.length() > 9.0 { continue }
+        scenes.push(Scene { route, seconds, plan, caption: commentary.while_aiming(parade, plan) })
       }
 
       for _ in 0..30 { parade.tick() }
     }
   }
 
-  scenes.max_by(scene => scene.caption.size) else panic("no advice on a bump")
+  scenes.max_by(scene => scene.caption.size) else panic("no child near a bump")
 }
 
 const wordiest_number = Route.numbered(637)
