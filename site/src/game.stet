@@ -1,9 +1,9 @@
 // The state of the page, and everything that the player can do to it.
 import router
 import widgets/dialog
-import ./autopilot
+import ./clock
+import ./demo
 import ./flight { Arc, Throw, longest_throw }
-import ./parade { Parade, ticks_a_second }
 import ./planner { Cue }
 import ./records
 import ./routes { Route }
@@ -15,47 +15,38 @@ import ./vector { Vector }
 // Once the basket is empty, the rest of the street goes by this many times faster.
 const hurry = 8.0
 
-const demo_route = Route.named(:grand_parade)
-
-// The parade behind the menu starts where the crowd does.
-const demo_start_seconds = 2.5
-
 pub type Phase = menu | riding | aiming | picture | watching(Showing)
 
 pub var phase = Phase.menu
-pub var route = demo_route
 
-// The player's own ride, or the menu's. It's left as it ended while they watch the seamstress.
-pub var parade = demo_parade()
+// The player's own ride. It's left as it ended while they watch the seamstress.
+pub var route = Route.named(:thimble_lane)
+pub var parade = Route.named(:thimble_lane).parade()
 pub var plan = Throw { aim: Vector {}, arc: :toss }
 pub var shows_help = false
 pub var is_held = false
 
-// Time that has passed, but is too short to make a tick.
-var spare_seconds = 0.0
-
 pub live is_watching = @phase is :watching(_)
 pub live is_on_board = @phase is :riding | :aiming | :watching(_)
 
-// The parade that's on the street.
-pub live seen = if @phase is :watching(showing) { showing.parade } else { @parade }
+// The parade that's on the street, and its route.
+pub live seen = match @phase {
+  :menu => demo.parade
+  :watching(showing) => showing.parade
+  :riding | :aiming | :picture => @parade
+}
+
+pub live seen_route = if @phase == :menu { demo.route } else { @route }
 
 // The throw that the seamstress has stopped to show.
 pub live cue: Cue? = if @phase is :watching(showing) { showing.cue() } else { none }
 
-pub live now = @seen.now() + (if @cue is none { @spare_seconds } else { 0.0 })
-
-fn demo_parade() -> Parade {
-  var demo = demo_route.parade()
-  while demo.now() < demo_start_seconds { demo.tick() }
-  demo
-}
+pub live now = @seen.now() + (if @cue is none { clock.spare_seconds } else { 0.0 })
 
 pub fn show_help(is_shown: Bool) { @shows_help = is_shown }
 
 pub fn show_menu() {
-  @route = demo_route
-  @parade = demo_parade()
+  demo.restart()
   @phase = :menu
 }
 
@@ -83,7 +74,7 @@ pub fn start(chosen: Route) {
   @route = chosen
   @parade = chosen.parade()
   @plan.arc = :toss
-  @spare_seconds = 0.0
+  clock.reset()
   @phase = :riding
 }
 
@@ -93,17 +84,11 @@ live is_quiet =
 
 pub fn advance(seconds: F64) {
   match @phase {
-    :menu => run_demo(seconds)
+    :menu => demo.advance(seconds)
     :riding => if not leave.running and not @shows_help { ride(seconds) }
     :watching(_) => if not @is_held and not @shows_help { watch(seconds) }
     :aiming | :picture => return
   }
-}
-
-fn run_demo(seconds: F64) {
-  if Window.matches_media("(prefers-reduced-motion: reduce)") { return }
-  run_parade(seconds)
-  if @parade.is_over() { show_menu() }
 }
 
 fn ride(seconds: F64) {
@@ -124,23 +109,7 @@ fn ride(seconds: F64) {
 }
 
 fn run_parade(seconds: F64) {
-  for _ in 0..spend(seconds) {
-    @parade.tick()
-    if @phase == :menu { autopilot.steer(edit @parade) }
-  }
-}
-
-// Turns this time into whole ticks, and keeps what's left over.
-fn spend(seconds: F64) -> Int {
-  tick_seconds = 1.0 / F64(ticks_a_second)
-  var ticks = 0
-  @spare_seconds += seconds
-  while @spare_seconds >= tick_seconds {
-    @spare_seconds -= tick_seconds
-    ticks += 1
-  }
-
-  ticks
+  for _ in 0..clock.spend(seconds) { @parade.tick() }
 }
 
 pub fn start_watching() {
@@ -149,7 +118,7 @@ pub fn start_watching() {
   if @phase != :picture { return }
   @phase = :watching(Showing(@route))
   @is_held = false
-  @spare_seconds = 0.0
+  clock.reset()
 }
 
 pub fn hold_or_go_on() { @is_held = not @is_held }
@@ -165,7 +134,7 @@ fn watch(seconds: F64) {
   claim never uses records.note
 
   (from, thrown, heard) = (@seen.now(), @seen.basket.thrown, @seen.news.size)
-  ticks = spend(seconds)
+  ticks = clock.spend(seconds)
   if edit @phase is :watching(showing) {
     for _ in 0..ticks { showing.tick() }
   }
@@ -180,7 +149,7 @@ fn watch(seconds: F64) {
 pub fn start_aiming() {
   if @phase != :riding or not @parade.can_throw() { return }
   @phase = :aiming
-  @spare_seconds = 0.0
+  clock.reset()
   if @parade.nearest_hopeful() is some(person) { aim_at(@parade.crowd[person].position) }
 }
 

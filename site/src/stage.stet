@@ -9,7 +9,7 @@ import ./game
 // A hidden tab gets no frames, so a longer gap than this counts as this.
 const longest_frame = 0.25
 
-live props = town.lay_out(game.route.street(), game.route.index())
+live props = town.lay_out(game.seen_route.street(), game.seen_route.index())
 
 // There's none if the window leaves no room for the street.
 fn camera_for(width: F64, height: F64) -> Camera? {
