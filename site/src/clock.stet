@@ -1,6 +1,9 @@
 // Turns the time between frames into a parade's ticks.
 import ./parade { ticks_a_second }
 
+// A stretch of a parade, in seconds since it set off.
+pub data Span { from: F64, to: F64 }
+
 // Time that has passed, but is too short to make a tick.
 pub var spare_seconds = 0.0
 

@@ -3,8 +3,10 @@ import browser
 import widgets/shortcuts { Command }
 import ./flight { Arc }
 import ./game
+import ./ride
 import ./sound
 import ./vector { Vector }
+import ./watching
 
 pub type Move =
   | aim_or_throw
@@ -79,7 +81,7 @@ fn press_space() {
   // A pause enables "Ride on" again, and some browsers leave the focus on it meanwhile.
   @has_tabbed = false
   match game.phase {
-    :watching(_) => game.hold_or_go_on()
+    :watching(_) => watching.hold_or_go_on()
     :aiming => game.throw()
     else => game.start_aiming()
   }
@@ -132,7 +134,7 @@ pub view Controls() {
     <button
       class="primary throw"
       autofocus
-      disabled={not game.parade.can_throw()}
+      disabled={not ride.parade.can_throw()}
       on.click={
         // The second half of a double click on "Pause and aim" isn't meant as a throw.
         if not @is_aiming { game.start_aiming() } else if event.click_count != 2 { game.throw() }
@@ -151,8 +153,8 @@ pub view WatchingControls() {
       "Stop watching"
       <kbd aria-hidden="true">"Esc"</kbd>
     </button>
-    <button class="primary throw" autofocus on.click={game.hold_or_go_on()}>
-      if game.is_held { "Go on" } else { "Hold" }
+    <button class="primary throw" autofocus on.click={watching.hold_or_go_on()}>
+      if watching.is_held { "Go on" } else { "Hold" }
       <kbd aria-hidden="true">"Space"</kbd>
     </button>
   </div>

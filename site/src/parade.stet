@@ -118,6 +118,11 @@ pub fn Parade.is_over(self) -> Bool {
   @is_at_end() and not @basket.fates.has(:in_air)
 }
 
+// Nothing is in the air, and there has been a second in which to see where the last favor went.
+pub fn Parade.is_quiet(self) -> Bool {
+  not @basket.fates.has(:in_air) and @news.all(item => @now() - item.at > 1.0)
+}
+
 pub fn Parade.everyone(self) -> List<Int> { List.filled_by(@crowd.size, person => person) }
 
 pub fn Parade.children(self) -> List<Int> {

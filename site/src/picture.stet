@@ -8,6 +8,7 @@ import ./favors
 import ./game
 import ./medals
 import ./records
+import ./ride
 import ./rosette { Rosette }
 import ./seating { Seating }
 
@@ -25,10 +26,10 @@ pub view Picture() {
     <section>
       <h2>"Who got what"</h2>
       <ul class="roll">
-        for person, spectator in game.parade.crowd key person {
-          <li class.left-out={not game.parade.basket.is_pleased(person)}>
+        for person, spectator in ride.parade.crowd key person {
+          <li class.left-out={not ride.parade.basket.is_pleased(person)}>
             <b>{spectator.name}</b>
-            " {holding(game.parade.basket, person)}"
+            " {holding(ride.parade.basket, person)}"
           </li>
         }
       </ul>
@@ -43,7 +44,7 @@ fn holding(basket: Basket, person: Int) -> Text {
 
 view Portrait() {
   var is_enlarged = false
-  live seats = seating.arrange(game.parade.crowd)
+  live seats = seating.arrange(ride.parade.crowd)
 
   <button
     class="plain enlarge"
@@ -80,7 +81,7 @@ view Enlarged(seats: Seating, on.close) {
 
 // The picture itself, on a canvas that's this many pixels wide.
 view Sampler(id: HtmlName, seats: Seating, pixels: Int) {
-  claim before portrait.draw(title: title) { title == game.route.title() }
+  claim before portrait.draw(title: title) { title == ride.route.title() }
 
   <canvas
     id={id}
@@ -93,7 +94,7 @@ view Sampler(id: HtmlName, seats: Seating, pixels: Int) {
       // the browser loses it even so, it's given back blank.
       pen = element.get_context("2d", will_read_frequently: true) else return
       loop {
-        portrait.draw(pen, game.route.title(), game.parade, seats, F64(pixels))
+        portrait.draw(pen, ride.route.title(), ride.parade, seats, F64(pixels))
         _ = await element.next_contextrestored()
       }
     }
@@ -101,23 +102,23 @@ view Sampler(id: HtmlName, seats: Seating, pixels: Int) {
 }
 
 view Verdict() {
-  live score = game.parade.basket.score()
-  live medal = medals.medal_for(@score, game.parade.crowd.size)
-  live tally = game.parade.basket.tally()
-  live children = game.parade.children()
+  live score = ride.parade.basket.score()
+  live medal = medals.medal_for(@score, ride.parade.crowd.size)
+  live tally = ride.parade.basket.tally()
+  live children = ride.parade.children()
 
   <section class="verdict">
     <Rosette medal={@medal}/>
     // The focus goes here and not to a button, in case the player is still pressing Space. That
     // mustn't scroll the picture away, either.
     <h1 tabindex="-1" autofocus on.keydown.space.prevent={}>
-      "{@score} of {game.parade.crowd.size} pleased"
+      "{@score} of {ride.parade.crowd.size} pleased"
     </h1>
     <p>{@medal.verdict}</p>
     <dl>
       <dt>"Children pleased"</dt>
       <dd>
-        "{@children.count(child => game.parade.basket.is_pleased(child))} of {@children.size}"
+        "{@children.count(child => ride.parade.basket.is_pleased(child))} of {@children.size}"
       </dd>
       <dt>"Caught"</dt>
       <dd>"{@tally.caught}"</dd>
@@ -126,12 +127,12 @@ view Verdict() {
       <dt>"Still in the basket"</dt>
       <dd>"{@tally.in_basket}"</dd>
       <dt>"Best on this street"</dt>
-      <dd>"{records.best(game.route) else @score}"</dd>
+      <dd>"{records.best(ride.route) else @score}"</dd>
     </dl>
-    if game.route.next() is some(next) {
+    if ride.route.next() is some(next) {
       <WayOut class="primary" on.press={game.start(next)}>"On to {next.title()}"</WayOut>
     }
-    <WayOut on.press={game.start(game.route)}><Icon name={icons.rotate_ccw}/>"Ride again"</WayOut>
+    <WayOut on.press={game.start(ride.route)}><Icon name={icons.rotate_ccw}/>"Ride again"</WayOut>
     <WayOut on.press={game.start_watching()}><Icon name={icons.eye}/>"Show me how"</WayOut>
     <button on.click={await save_picture()}><Icon name={icons.download}/>"Save the picture"</button>
     <WayOut on.press={game.show_menu()}><Icon name={icons.arrow_left}/>"All streets"</WayOut>
@@ -147,7 +148,7 @@ view WayOut(children: view(), on.press, ...button) {
 
 fn save_picture() {
   canvas = document.element("canvas#portrait")
-  name = "{game.route.title()}.png"
+  name = "{ride.route.title()}.png"
   pen = canvas.get_context("2d") else return
   while pen.is_context_lost() { _ = await Window.next_frame() }
   image = await canvas.blob("image/png") else return

@@ -1,6 +1,7 @@
 // The bar above the street: how far the float has come, and how the favors have gone.
 import icons { Icon }
 import ./game
+import ./ride
 import ./sound
 
 pub view Scoreboard() {
@@ -10,7 +11,7 @@ pub view Scoreboard() {
     <Tool label="All streets" on.press={game.leave()}><Icon name={icons.arrow_left}/></Tool>
     <hgroup>
       if game.is_watching { <p>"Watching"</p> }
-      <h1>{game.route.title()}</h1>
+      <h1>{ride.route.title()}</h1>
     </hgroup>
     <Ribbon/>
     <dl class="counts">
@@ -42,8 +43,8 @@ view Tool(label: Str, children: view(), on.press) {
 
 // The street in miniature, with a bead for each person, so that the player can ration the basket.
 view Ribbon() {
-  live places = game.route.places()
-  live length = game.route.street().length()
+  live places = ride.route.places()
+  live length = ride.route.street().length()
   live percent = (game.seen.progress() * 100.0).round_to(1)
 
   <div

@@ -5,6 +5,7 @@ import ./art/scene
 import ./art/town
 import ./camera { Camera, Flat }
 import ./game
+import ./ride
 
 // A hidden tab gets no frames, so a longer gap than this counts as this.
 const longest_frame = 0.25
@@ -72,6 +73,6 @@ fn paint(canvas: HTMLCanvasElement, pen: CanvasRenderingContext2D) {
 
   pen.set_transform(sharpness, 0, 0, sharpness, 0, 0)
   setting = if game.phase == :aiming { some(game.plan) } else { game.cue?.throw }
-  aiming = setting.map(plan => Guide { plan, thread: game.route.thread() })
+  aiming = setting.map(plan => Guide { plan, thread: ride.route.thread() })
   scene.draw(pen, camera, @props, game.seen, game.now, aiming)
 }
