@@ -1,17 +1,18 @@
 // The line of words at the top of the street.
+import ./aiming
 import ./commentary
 import ./game
 import ./ride
 
 live words = match game.phase {
-  :aiming => commentary.while_aiming(ride.parade, game.plan, kept: @tip)
+  :aiming => commentary.while_aiming(ride.parade, aiming.plan, kept: @tip)
   :watching(showing) => commentary.while_watching(showing)
   else => commentary.while_riding(ride.parade)
 }
 
 // A tip plays the parade forward, so it's kept for as long as the pin stays near the same child.
 live child: Int? = if game.phase == :aiming {
-  commentary.child_aimed_at(ride.parade, game.plan)
+  commentary.child_aimed_at(ride.parade, aiming.plan)
 } else {
   none
 }

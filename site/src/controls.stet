@@ -1,6 +1,7 @@
 // The buttons under the street, and the keys that do the same.
 import browser
 import widgets/shortcuts { Command }
+import ./aiming
 import ./flight { Arc }
 import ./game
 import ./ride
@@ -82,8 +83,8 @@ fn press_space() {
   @has_tabbed = false
   match game.phase {
     :watching(_) => watching.hold_or_go_on()
-    :aiming => game.throw()
-    else => game.start_aiming()
+    :aiming => aiming.throw()
+    else => aiming.start()
   }
 }
 
@@ -104,8 +105,8 @@ pub fn press(event: KeyEvent) {
     :aim_or_throw | :hold => press_space()
     :stop_watching => game.stop_watching()
     :ride_on => ride_on()
-    :choose(arc) => game.choose_arc(arc)
-    :nudge(step) => game.nudge_aim(step)
+    :choose(arc) => aiming.choose_arc(arc)
+    :nudge(step) => aiming.nudge(step)
     :mute => sound.toggle()
     :help => game.show_help(true)
   }
@@ -118,9 +119,9 @@ pub view Controls() {
     <div class="arcs" role="group" aria-label="Kind of throw">
       for arc in Arc.all {
         <button
-          aria-pressed={game.plan.arc == arc}
+          aria-pressed={aiming.plan.arc == arc}
           title={arc.hint}
-          on.click={game.choose_arc(arc)}
+          on.click={aiming.choose_arc(arc)}
         >
           <svg viewBox="0 0 36 24" aria-hidden="true">
             <path d="M 3 14 Q 18 {24.0 - arc.seconds * 20.0} 33 21"/>
@@ -129,7 +130,7 @@ pub view Controls() {
         </button>
       }
     </div>
-    <p class="hint">{game.plan.arc.hint}</p>
+    <p class="hint">{aiming.plan.arc.hint}</p>
     <button class="ride-on" disabled={not @is_aiming} on.click={ride_on()}>"Ride on"</button>
     <button
       class="primary throw"
@@ -137,7 +138,7 @@ pub view Controls() {
       disabled={not ride.parade.can_throw()}
       on.click={
         // The second half of a double click on "Pause and aim" isn't meant as a throw.
-        if not @is_aiming { game.start_aiming() } else if event.click_count != 2 { game.throw() }
+        if not @is_aiming { aiming.start() } else if event.click_count != 2 { aiming.throw() }
       }
     >
       if @is_aiming { "Throw" } else { "Pause and aim" }

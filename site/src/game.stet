@@ -1,23 +1,19 @@
-// The state of the page, and everything that the player can do to it.
-import router
-import widgets/dialog
+// What the page is doing, and every way that it goes from one phase to another.
+import ./aiming
 import ./clock { Span }
 import ./demo
-import ./flight { Arc, Throw, longest_throw }
+import ./leaving
 import ./planner { Cue }
 import ./records
 import ./ride
 import ./routes { Route }
 import ./showing { Showing }
 import ./sound
-import ./throws
-import ./vector { Vector }
 import ./watching
 
 pub type Phase = menu | riding | aiming | picture | watching(Showing)
 
 pub var phase = Phase.menu
-pub var plan = Throw { aim: Vector {}, arc: :toss }
 pub var shows_help = false
 
 pub live is_watching = @phase is :watching(_)
@@ -44,37 +40,23 @@ pub fn show_menu() {
   @phase = :menu
 }
 
-live has_throws_to_lose = @phase is :riding | :aiming and ride.parade.basket.thrown > 0
-
-task guard_the_ride {
-  run while @has_throws_to_lose
-
-  await router.ask_before_leaving("Leave the parade? This ride's score won't be kept.")
-}
-
-// The float waits while the question is open.
-pub action leave() {
-  skip if running
-
-  if not @has_throws_to_lose or await confirm_leaving() { show_menu() }
-}
-
-fn confirm_leaving() -> Bool {
-  detail = "This ride's score won't be kept."
-  await dialog.confirm("Leave the parade?", detail: detail, accept: "Leave", decline: "Stay")
-}
-
 pub fn start(route: Route) {
   ride.start(route)
-  @plan.arc = :toss
+  aiming.choose_arc(:toss)
   clock.reset()
   @phase = :riding
 }
 
-fn finish() {
-  @phase = :picture
-  sound.fanfare()
-  records.note(ride.route, ride.parade.basket.score())
+// Returns false unless the float was rolling, and there's still a throw to be made.
+pub fn pause() -> Bool {
+  if @phase != :riding or not ride.parade.can_throw() { return false }
+  @phase = :aiming
+  clock.reset()
+  true
+}
+
+pub fn ride_on() {
+  if @phase == :aiming { @phase = :riding }
 }
 
 pub fn start_watching() {
@@ -94,10 +76,17 @@ pub fn stop_watching() {
 pub fn advance(seconds: F64) {
   match @phase {
     :menu => demo.advance(seconds)
-    :riding => if not leave.running and not @shows_help and roll(seconds) { finish() }
+    :riding => if not leaving.is_asking and not @shows_help { ride_along(seconds) }
     :watching(_) => if not watching.is_held and not @shows_help { watch(seconds) }
     :aiming | :picture => return
   }
+}
+
+fn ride_along(seconds: F64) {
+  if not roll(seconds) { return }
+  @phase = :picture
+  sound.fanfare()
+  records.note(ride.route, ride.parade.basket.score())
 }
 
 fn watch(seconds: F64) {
@@ -121,32 +110,4 @@ fn roll(seconds: F64) -> Bool {
   if @seen.basket.thrown > thrown { sound.throw() }
   for news in @seen.news[heard..] { sound.come_down(news.outcome) }
   @seen.is_over() and @seen.is_quiet()
-}
-
-// The pin starts at the nearest person who is still hoping, with no allowance for drift.
-pub fn start_aiming() {
-  if @phase != :riding or not ride.parade.can_throw() { return }
-  @phase = :aiming
-  clock.reset()
-  if ride.parade.nearest_hopeful() is some(person) { aim_at(ride.parade.crowd[person].position) }
-}
-
-pub fn aim_at(point: Vector) { set_aim(throws.aim_for(ride.parade, point)) }
-
-pub fn nudge_aim(step: Vector) { set_aim(@plan.aim + step) }
-
-fn set_aim(aim: Vector) {
-  if @phase == :aiming { @plan.aim = aim.on_ground().limited_to(longest_throw) }
-}
-
-pub fn choose_arc(arc: Arc) { @plan.arc = arc }
-
-pub fn throw() {
-  if @phase != :aiming or not ride.throw(@plan) { return }
-  @phase = :riding
-  sound.throw()
-}
-
-pub fn ride_on() {
-  if @phase == :aiming { @phase = :riding }
 }

@@ -1,6 +1,7 @@
 // The bar above the street: how far the float has come, and how the favors have gone.
 import icons { Icon }
 import ./game
+import ./leaving
 import ./ride
 import ./sound
 
@@ -8,7 +9,7 @@ pub view Scoreboard() {
   live tally = game.seen.basket.tally()
 
   <header class="scoreboard">
-    <Tool label="All streets" on.press={game.leave()}><Icon name={icons.arrow_left}/></Tool>
+    <Tool label="All streets" on.press={leaving.leave()}><Icon name={icons.arrow_left}/></Tool>
     <hgroup>
       if game.is_watching { <p>"Watching"</p> }
       <h1>{ride.route.title()}</h1>

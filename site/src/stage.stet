@@ -1,5 +1,6 @@
 // The canvas on which the street is drawn.
 import browser
+import ./aiming
 import ./art/guide { Guide }
 import ./art/scene
 import ./art/town
@@ -27,7 +28,7 @@ pub view Stage() {
 
   fn aim(event: PointerEvent) {
     camera = camera_for(event.width, event.height) else return
-    game.aim_at(camera.ground_under(Flat { x: event.x, y: event.y }))
+    aiming.pin_at(camera.ground_under(Flat { x: event.x, y: event.y }))
   }
 
   <canvas
@@ -39,7 +40,7 @@ pub view Stage() {
     on.pointerdown={
       if event.button != 0 { return }
       @dragging = event.id
-      game.start_aiming()
+      aiming.start()
       aim(event)
     }
     on.pointermove={if @dragging == event.id { aim(event) }}
@@ -72,7 +73,7 @@ fn paint(canvas: HTMLCanvasElement, pen: CanvasRenderingContext2D) {
   }
 
   pen.set_transform(sharpness, 0, 0, sharpness, 0, 0)
-  setting = if game.phase == :aiming { some(game.plan) } else { game.cue?.throw }
-  aiming = setting.map(plan => Guide { plan, thread: ride.route.thread() })
-  scene.draw(pen, camera, @props, game.seen, game.now, aiming)
+  setting = if game.phase == :aiming { some(aiming.plan) } else { game.cue?.throw }
+  guide = setting.map(plan => Guide { plan, thread: ride.route.thread() })
+  scene.draw(pen, camera, @props, game.seen, game.now, guide)
 }
