@@ -6,6 +6,7 @@ import ./flight { Arc }
 import ./game
 import ./ride
 import ./sound
+import ./space_bar
 import ./vector { Vector }
 import ./watching
 
@@ -45,11 +46,7 @@ const common_commands: List<Command<Move>> = [
 
 var listener = shortcuts.Listener()
 
-// Whether Tab, and not a click, brought the focus to where it is. The browser's :focus-visible
-// won't do, since any key turns that on.
-var has_tabbed = false
-
-// These listen to the whole document, since <main> hears nothing from inside a dialog.
+// This listens to the whole document, since <main> hears nothing from inside a dialog.
 pub fn listen() {
   // A held key would go on to press a button in the dialog or on the screen that it has opened.
   document.on_keydown(
@@ -57,44 +54,11 @@ pub fn listen() {
     capture: true,
   )
 
-  // When Tab comes into the page from the browser's own bar, only its release is heard.
-  document.on_keyup(event => {
-    is_switching_windows = event.ctrl_key or event.alt_key or event.meta_key
-    if event.key == "Tab" and not is_switching_windows and is_on_a_button() { @has_tabbed = true }
-  }, capture: true)
-
-  document.on_pointerdown(
-    event => if event.target?.as<Element>()?.closest("button, canvas") is not none {
-      @has_tabbed = false
-    },
-    capture: true,
-  )
-}
-
-// It's one of the ride's own, and not a dialog's.
-const focused_button = ".game button:enabled:focus"
-
-fn is_on_a_button() -> Bool { document.query_selector(focused_button) is not none }
-
-fn press_space() {
-  if @has_tabbed and is_on_a_button() { return Window.click_match(focused_button, 0) }
-
-  // A pause enables "Ride on" again, and some browsers leave the focus on it meanwhile.
-  @has_tabbed = false
-  match game.phase {
-    :watching(_) => watching.hold_or_go_on()
-    :aiming => aiming.throw()
-    else => aiming.start()
-  }
-}
-
-fn ride_on() {
-  if game.phase == :aiming { @has_tabbed = false }
-  game.ride_on()
+  space_bar.listen()
 }
 
 pub fn press(event: KeyEvent) {
-  if shortcuts.keys_of(event) is some("tab" | "shift+tab") { @has_tabbed = true }
+  if shortcuts.keys_of(event) is some("tab" | "shift+tab") { space_bar.note(:tabbed) }
 
   // Only the arrows repeat. A held Space would aim and throw until the basket was empty.
   move =
@@ -102,7 +66,8 @@ pub fn press(event: KeyEvent) {
   if event.repeat and move is not :nudge(_) { return }
 
   match move {
-    :aim_or_throw | :hold => press_space()
+    :aim_or_throw => space_bar.press(() => aim_or_throw())
+    :hold => space_bar.press(() => watching.hold_or_go_on())
     :stop_watching => game.stop_watching()
     :ride_on => ride_on()
     :choose(arc) => aiming.choose_arc(arc)
@@ -110,6 +75,15 @@ pub fn press(event: KeyEvent) {
     :mute => sound.toggle()
     :help => game.show_help(true)
   }
+}
+
+fn aim_or_throw() {
+  if game.phase == :aiming { aiming.throw() } else { aiming.start() }
+}
+
+fn ride_on() {
+  if game.phase == :aiming { space_bar.note(:rode_on) }
+  game.ride_on()
 }
 
 pub view Controls() {
