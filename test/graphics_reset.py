@@ -11,26 +11,13 @@ from support import chromium
 FILE = "Thimble Lane.png"
 
 
-def ride_to_the_ending(tab):
-    # The street takes minutes to draw on a GPU that's only software. slow/ has its test.
-    tab.run("""document.head.append(
-        Object.assign(document.createElement("style"), { textContent: ".street { display: none }" }))
-    """)
-
-    # An empty basket hurries the float along.
-    tab.click("Ride Thimble Lane")
-    for _ in range(15):
-        tab.click("Pause and aim")
-        tab.click("Throw")
-
-
 def save(tab):
     tab.click("Save the picture")
     return tab.take_download(FILE)
 
 
 def check_the_picture(tab, is_same_file):
-    ride_to_the_ending(tab)
+    tab.ride_to_the_ending()
     saved = save(tab)
     assert struct.unpack(">II", saved[16:24]) == (1800, 1302)
     assert len(saved) > 100_000, "the saved picture is blank, which takes 50 KB"

@@ -2,6 +2,7 @@
 import browser
 import widgets/shortcuts { Command }
 import ./aiming
+import ./double_click
 import ./flight { Arc }
 import ./game
 import ./ride
@@ -111,8 +112,11 @@ pub view Controls() {
       autofocus
       disabled={not ride.parade.can_throw()}
       on.click={
-        // The second half of a double click on "Pause and aim" isn't meant as a throw.
-        if not @is_aiming { aiming.start() } else if event.click_count != 2 { aiming.throw() }
+        if not @is_aiming {
+          aiming.start()
+        } else if not double_click.is_second_half(event) {
+          aiming.throw()
+        }
       }
     >
       if @is_aiming { "Throw" } else { "Pause and aim" }
@@ -123,8 +127,10 @@ pub view Controls() {
 
 pub view WatchingControls() {
   <div class="controls watching">
-    // The second half of a double click on "Show me how" can land here.
-    <button class="stop" on.click={if event.click_count != 2 { game.stop_watching() }}>
+    <button
+      class="stop"
+      on.click={if not double_click.is_second_half(event) { game.stop_watching() }}
+    >
       "Stop watching"
       <kbd aria-hidden="true">"Esc"</kbd>
     </button>

@@ -4,6 +4,7 @@ import icons { Icon }
 import widgets/dialog
 import ./art/portrait
 import ./basket { Basket }
+import ./double_click
 import ./favors
 import ./game
 import ./medals
@@ -139,9 +140,9 @@ view Verdict() {
   </section>
 }
 
-// The second half of a double click on "Stop watching" can land here, and mustn't lose the picture.
+// A button that leaves the ending.
 view WayOut(children: view(), on.press, ...button) {
-  <button ... on.click={if event.click_count != 2 { on.press() }}>
+  <button ... on.click={if not double_click.is_second_half(event) { on.press() }}>
     children()
   </button>
 }

@@ -71,9 +71,24 @@ class Tab:
         assert "exceptionDetails" not in reply, reply
         return reply["result"].get("value")
 
+    def has_button(self, label):
+        return self.run(f"{button(label)} != null")
+
     def click(self, label):
-        wait_for(label, lambda: self.run(f"{button(label)} != null"))
+        wait_for(label, lambda: self.has_button(label))
         self.run(f"{button(label)}.click()")
+
+    def ride_to_the_ending(self):
+        # The street takes minutes to draw on a GPU that's only software. slow/ has its test.
+        self.run("""document.head.append(
+            Object.assign(document.createElement("style"), { textContent: ".street { display: none }" }))
+        """)
+
+        # An empty basket hurries the float along.
+        self.click("Ride Thimble Lane")
+        for _ in range(15):
+            self.click("Pause and aim")
+            self.click("Throw")
 
     def reset_graphics(self, pressing=None):
         """Presses that button in the half second for which the graphics are gone."""
