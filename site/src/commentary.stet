@@ -109,7 +109,7 @@ pub fn tip_about(parade: Parade, child: Int) -> Tip? {
   name = parade.crowd[child].name
   guards = guards_of(parade, child)
   if guards.is_empty() { return none }
-  if throws.foresee(parade, news => news.outcome == :pleased(child)) is not none {
+  if throws.is_about_to_get_one(parade, child) {
     return Tip { child, words: "A favor is already on its way to {name}." }
   }
 

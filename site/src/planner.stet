@@ -158,7 +158,7 @@ fn Draft.try_throw(edit self, throw: Throw, purpose: Purpose) -> Bool {
     cues: @cues + [Cue { tick: @parade.ticks, throw, purpose }],
   }
 
-  if not thrown.parade.throw(throw) or not comes_true(thrown.parade, thrown.cues) { return false }
+  if not thrown.parade.throw(throw) or not thrown.comes_true() { return false }
   self = thrown
   @wait()
   true
@@ -180,9 +180,7 @@ fn is_in_view(parade: Parade, throw: Throw, purpose: Purpose) -> Bool {
     and named.all(person => upright.sees(parade.crowd[person].position, -0.5))
 }
 
-// Whether every favor goes to the person it's meant for, if she throws no more. A new throw can
-// spoil one that's still in the air, so they're all looked at.
-fn comes_true(parade: Parade, cues: [Cue]) -> Bool {
-  throws.foresee(parade, news => news.outcome != :pleased(cues[news.favor].purpose.catcher()))
-    is none
+// A new throw can spoil one that's still in the air, so they're all looked at.
+fn Draft.comes_true(self) -> Bool {
+  throws.will_please(@parade, @cues.map(cue => cue.purpose.catcher()))
 }

@@ -23,7 +23,7 @@ pub fn landing_past(parade: Parade, person: Int, meters: F64, arc: Arc) -> Throw
 }
 
 // The first news of this kind that's still to come, if nothing more is thrown.
-pub fn foresee(take parade: Parade, is_wanted: fn(News) -> Bool) -> News? {
+fn foresee(take parade: Parade, is_wanted: fn(News) -> Bool) -> News? {
   while parade.basket.fates.has(:in_air) {
     heard = parade.news.size
     parade.tick()
@@ -41,4 +41,15 @@ pub fn taker_of(take parade: Parade, throw: Throw) -> Int? {
     :pleased(person) | :repeat(person) => person
     :dropped => none
   }
+}
+
+// Whether someone who has no favor yet will get one, if nothing more is thrown.
+pub fn is_about_to_get_one(parade: Parade, person: Int) -> Bool {
+  foresee(parade, news => news.outcome == :pleased(person)) is not none
+}
+
+// Whether each favor in the air will please its own catcher, if nothing more is thrown. The
+// catchers are listed by their favors' numbers.
+pub fn will_please(parade: Parade, catchers: [Int]) -> Bool {
+  foresee(parade, news => news.outcome != :pleased(catchers[news.favor])) is none
 }
