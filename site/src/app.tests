@@ -1,7 +1,18 @@
 import test_tabs { css, wait }
-import ./player { empty_the_basket, open_menu, progress, start_ride, street }
+import ./player { caption, empty_the_basket, open_menu, progress, start_ride, street }
 
 with test_tabs
+
+test "README.md's first catch works, early or late in its six seconds" {
+  set_time_limit(120s)
+  tab = start_ride()
+  wait(each(0s, 3s, 6s))
+  tab.press("space")
+  for _ in 0..8 { tab.press("left") }
+  tab.press("space")
+  wait(1250ms)
+  expect caption(tab) == "Robin caught the red heart!"
+}
 
 test "every screen fits a small phone" {
   set_time_limit(120s)

@@ -69,6 +69,16 @@ test "saved scores show their rosettes, and one that's impossible is ignored" {
   expect tab.is_focused("Ride Cobble Hill")
 }
 
+test "a damaged save shows no best scores, and gives no notice" {
+  damaged =
+    each(`{"best_scores":{"thimble_lane":12,`, `{"best_scores":{"thimble_lane":12,"1":1.5}}`)
+  tab = open_menu()
+  with_no_save = tab.screen()
+  tab.store(:local, scores_key, damaged)
+  tab.reload()
+  expect tab.screen() == with_no_save
+}
+
 test "a worse ride leaves the best score alone" {
   set_time_limit(120s)
   tab = start_ride()
